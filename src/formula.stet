@@ -1,0 +1,107 @@
+// A function of z, as a tree, and its value at a point.
+import ./complex { Complex }
+
+pub type Operator = plus | minus | times | over | power
+
+pub type Function =
+  | exp
+  | log
+  | sqrt
+  | sin
+  | cos
+  | tan
+  | sinh
+  | cosh
+  | tanh
+  | asin
+  | acos
+  | atan
+  | gamma
+  | conj
+  | re
+  | im
+  | abs
+  | arg
+
+pub type Formula =
+  | z
+  | constant(Complex)
+  | binary(Operator, Formula, Formula)
+  | whole_power(Formula, i32)
+  | call(Function, Formula)
+
+// Joins two formulas, and works out the result now if neither depends on z.
+pub fn combine(operator: Operator, take left: Formula, take right: Formula) -> Formula {
+  is_constant = left is :constant(_) and right is :constant(_)
+  joined: Formula = if operator == :power and right.whole_number() is some(exponent) {
+    :whole_power(left, exponent)
+  } else {
+    :binary(operator, left, right)
+  }
+
+  if is_constant { joined.as_constant() } else { joined }
+}
+
+// Applies a function, and works out the result now if its argument doesn't depend on z.
+pub fn call(function: Function, take argument: Formula) -> Formula {
+  is_constant = argument is :constant(_)
+  applied: Formula = :call(function, argument)
+  if is_constant { applied.as_constant() } else { applied }
+}
+
+fn Formula.as_constant(self) -> Formula {
+  :constant(@value_at(complex.zero) else Complex(F64.nan(), F64.nan()))
+}
+
+fn Formula.whole_number(self) -> i32? {
+  :constant(number) = self else return none
+  if number.im != 0 or number.re != number.re.round() { return none }
+  i32.of(try number.re.to_int())
+}
+
+// Returns none if any step is undefined or overflows, even if later steps would hide that, as they
+// would in exp(-1/z) at 0.
+pub fn Formula.value_at(self, z: Complex) -> Complex? {
+  value = match self {
+    :z => z
+    :constant(number) => number
+    :binary(operator, left, right) => operator.apply(try left.value_at(z), try right.value_at(z))
+    :whole_power(base, exponent) => (try base.value_at(z)).whole_power(exponent)
+    :call(function, argument) => function.apply(try argument.value_at(z))
+  }
+
+  if value.is_finite() { value } else { none }
+}
+
+fn Operator.apply(self, left: Complex, right: Complex) -> Complex {
+  match self {
+    :plus => left + right
+    :minus => left - right
+    :times => left * right
+    :over => left / right
+    :power => left.power(right)
+  }
+}
+
+fn Function.apply(self, z: Complex) -> Complex {
+  match self {
+    :exp => z.exp()
+    :log => z.ln()
+    :sqrt => z.sqrt()
+    :sin => z.sin()
+    :cos => z.cos()
+    :tan => z.tan()
+    :sinh => z.sinh()
+    :cosh => z.cosh()
+    :tanh => z.tanh()
+    :asin => z.asin()
+    :acos => z.acos()
+    :atan => z.atan()
+    :gamma => z.gamma()
+    :conj => z.conj()
+    :re => Complex(z.re, 0)
+    :im => Complex(z.im, 0)
+    :abs => Complex(z.abs(), 0)
+    :arg => Complex(if z == complex.zero { F64.nan() } else { z.arg() }, 0)
+  }
+}
