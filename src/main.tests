@@ -1,0 +1,35 @@
+// These tests run the real main on a simulated machine.
+import server/scenarios { CommandResult, read_file_bytes, run_command }
+
+fn with_tool(scene: fn()) { scenarios.run(main, autostart: false, scene) }
+
+fn refusal(message: Str) -> CommandResult {
+  CommandResult { exit_code: 2, stderr: "colorwheel: {message}\n" }
+}
+
+test "it saves a PPM of the window" with scenarios {
+  with_tool(() => {
+    expect run_command("-z^2 -w -4 4 -1 1 -s 40 -o a.ppm").exit_code == 0
+    saved = read_file_bytes("a.ppm") else panic("no picture")
+    expect saved.starts_with("P6\n40 10\n255\n") and saved.size == 13 + 3 * 40 * 10
+  })
+}
+
+test "a mistake is explained, and nothing is written" with scenarios {
+  with_tool(() => {
+    expect run_command("z+*2 -o a.ppm")
+      == refusal("expected a number, z, a function or (\n  z+*2\n    ^")
+    expect run_command("z -w 1 0 0 1 -o a.ppm")
+      == refusal("--window: each minimum has to be below its maximum")
+    expect run_command("z -s 0 -o a.ppm").exit_code == 2
+    expect run_command("z -s 8193 -o a.ppm").exit_code == 2
+    expect read_file_bytes("a.ppm") is none
+  })
+}
+
+test "a picture that can't be saved is an error" with scenarios {
+  with_tool(() => {
+    result = run_command("z -s 4 -o nowhere/a.ppm")
+    expect result.exit_code == 1 and result.stderr.contains("no such file or folder")
+  })
+}
