@@ -73,7 +73,7 @@ pub fn Formula.value_at(self, z: Complex) -> Complex? {
   if value.is_finite() { value } else { none }
 }
 
-fn Operator.apply(self, left: Complex, right: Complex) -> Complex {
+pub fn Operator.apply(self, left: Complex, right: Complex) -> Complex {
   match self {
     :plus => left + right
     :minus => left - right
@@ -83,7 +83,7 @@ fn Operator.apply(self, left: Complex, right: Complex) -> Complex {
   }
 }
 
-fn Function.apply(self, z: Complex) -> Complex {
+pub fn Function.apply(self, z: Complex) -> Complex {
   match self {
     :exp => z.exp()
     :log => z.ln()
