@@ -11,6 +11,22 @@ pub fn Rect.longer_side(self) -> F64 { max(@width(), @height()) }
 
 pub fn Rect.center(self) -> Complex { Complex((@left + @right) / 2, (@bottom + @top) / 2) }
 
+// The size of its largest coordinate, which sets how finely floats can divide it.
+pub fn Rect.reach(self) -> F64 {
+  max(max(@left.abs(), @right.abs()), max(@bottom.abs(), @top.abs()))
+}
+
+// Cuts it in four, at this share of its width and of its height.
+pub fn Rect.quarters(self, across: F64, up: F64) -> [Rect; 4] {
+  (re, im) = (@left + @width() * across, @bottom + @height() * up)
+  [
+    Rect { ..self, right: re, top: im },
+    Rect { ..self, left: re, top: im },
+    Rect { ..self, right: re, bottom: im },
+    Rect { ..self, left: re, bottom: im },
+  ]
+}
+
 pub table WindowError | message: LogLine {
   backward            | "each minimum has to be below its maximum"
   too_large           | "its numbers have to be between -1e100 and 1e100"
@@ -20,10 +36,10 @@ pub table WindowError | message: LogLine {
 // Returns the part of the plane to look at, if floats can resolve it.
 pub fn window(left: F64, right: F64, bottom: F64, top: F64) -> Rect {
   if not (left < right and bottom < top) { fail WindowError.backward }
-  reach = max(max(left.abs(), right.abs()), max(bottom.abs(), top.abs()))
-  if reach > 1e100 { fail WindowError.too_large }
   rect = Rect { left, right, bottom, top }
-  if min(rect.width(), rect.height()) < max(reach * 1e-9, 1e-100) { fail WindowError.too_small }
+  if rect.reach() > 1e100 { fail WindowError.too_large }
+  smallest = max(rect.reach() * 1e-9, 1e-100)
+  if rect.width() < smallest or rect.height() < smallest { fail WindowError.too_small }
   rect
 }
 

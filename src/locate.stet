@@ -1,0 +1,107 @@
+// Finds the zeros and poles in a box, by cutting it into ever smaller ones.
+import math { tau }
+import ./complex { Complex }
+import ./formula { Formula }
+import ./plane { Rect }
+import ./winding { Doubt }
+
+pub type Kind = zero | pole
+
+// A zero or a pole somewhere in `box`, with the turns that were counted around that box.
+pub type Point { pub readonly kind: Kind, pub readonly box: Rect, pub readonly turns: Int }
+  claim @turns != 0
+
+pub fn Point.order(self) -> Int {
+  claim result >= 1 and (result == @turns or result == -@turns)
+
+  @turns.abs()
+}
+
+const most_cuts = 1000  // Enough for some 50 points, in a box that's a few pixels wide.
+
+// Where to try cutting a box. The later ones steer around a point that's on or near a cut.
+const cut_places = [
+  (0.5, 0.5),
+  (0.3, 0.3),
+  (0.7, 0.7),
+  (0.3, 0.7),
+  (0.7, 0.3),
+  (0.5, 0.3),
+  (0.5, 0.7),
+  (0.3, 0.5),
+  (0.7, 0.5),
+]
+
+// A box that has been walked around.
+type Counted { box: Rect, turns: Int }
+
+type Search { function: read Formula, finest: F64, cuts: Int = 0 }
+
+// Narrows each point down to a box of side `finest`, or as far as rounding lets it. If anything in
+// the box is in doubt, it fails with that Doubt and gives no points.
+pub fn points_in(function: Formula, box: Rect, finest: F64) -> List<Point> {
+  claim if succeeds {
+    result.sum(point => point.turns) == winding.turns_around(function, box)
+  }
+
+  var search = Search { function, finest }
+  search.narrow(search.count(box))
+}
+
+fn Search.count(self, box: Rect) -> Counted {
+  Counted { box, turns: winding.turns_around(@function, box) }
+}
+
+fn Search.narrow(edit self, counted: Counted) -> List<Point> {
+  claim if succeeds { result.sum(point => point.turns) == counted.turns }
+
+  if counted.turns == 0 { return [] }
+  if counted.box.longer_side() <= @finest { return @settle(counted) }
+  if @cuts >= most_cuts { fail Doubt.crowded }
+  @cuts += 1
+  [a, b, c, d] = @cut(counted.box) else return @settle(counted)
+
+  // If they don't add up, one of the walks stepped over something.
+  if a.turns + b.turns + c.turns + d.turns != counted.turns { fail Doubt.crowded }
+  @narrow(a) + @narrow(b) + @narrow(c) + @narrow(d)
+}
+
+// Counts the four quarters of a box. Returns none if the hue can't be seen along any cut.
+fn Search.cut(self, box: Rect) -> [Counted; 4]? {
+  for (across, up) in cut_places {
+    [a, b, c, d] = box.quarters(across, up)
+    counted = [@count(a), @count(b), @count(c), @count(d)] catch doubt {
+      if doubt is :undefined | :rounding { continue }
+      fail doubt
+    }
+
+    return counted
+  }
+
+  none
+}
+
+// Decides what's in a box that can't be made any smaller.
+fn Search.settle(self, counted: Counted) -> List<Point> {
+  require counted.turns != 0
+
+  kind = kind_of_point(@function, counted.box) else fail Doubt.singular
+  [Point { kind, box: counted.box, turns: counted.turns }]
+}
+
+// The hue also winds around z exp(1/z) and z/abs(z), which neither vanish nor blow up. So look
+// from all sides at how the size changes on the way in, from two diagonals away to one. At a
+// simple zero that's about one halving, and at least 0.7 wherever in the box the zero is.
+fn kind_of_point(function: Formula, box: Rect) -> Kind? {
+  diagonal = box.width().hypot(box.height())
+  halvings = List.filled_by(16, side => {
+    way = Complex.polar(diagonal, (F64(side) + 0.3) * tau / 16)
+    near = winding.sample(function, box.center() + way, 0)
+    far = winding.sample(function, box.center() + way * 2, 0)
+    far.value.abs().log2() - near.value.abs().log2()
+  })
+
+  if halvings.all(change => change > 0.25) { return :zero }
+  if halvings.all(change => change < -0.25) { return :pole }
+  none
+}

@@ -1,0 +1,49 @@
+import ./parser
+
+const box = Rect { left: -1, right: 1, bottom: -1, top: 1 }
+
+fn search(text: Str) -> List<Point> { points_in(parser.parse(text), box, 1e-9) }
+
+fn Point.is_at(self, re: F64, im: F64, kind: Kind, turns: Int, within: F64 = 1e-9) -> Bool {
+  is_inside = @box.left <= re <= @box.right and @box.bottom <= im <= @box.top
+  is_inside and @box.longer_side() <= within and @kind == kind and @turns == turns
+}
+
+test "zeros and poles are told apart, each with its order" {
+  found = search("(z - 0.3)^3 (z + 0.7i)/(z + 0.2 - 0.6i)^2")
+  expect found.size == 3
+  expect found.any(point => point.is_at(0.3, 0, :zero, 3))
+  expect found.any(point => point.is_at(0, -0.7, :zero, 1))
+  expect found.any(point => point.is_at(-0.2, 0.6, :pole, -2))
+}
+
+test "a point that's exactly on the first cut is found once" {
+  expect search("z^2") is [point] and point.is_at(0, 0, :zero, 2)
+}
+
+test "two zeros that are close together are two points" {
+  expect search("(z - 0.1)(z - 0.10000001)").map(point => point.order()) == [1, 1]
+}
+
+test "a multiple zero that's blurred by rounding is one point" {
+  expect search("z^3 - 1.5z^2 + 0.75z - 0.125") is [point] and point.is_at(0.5, 0, :zero, 3, 1e-3)
+}
+
+test "a high order is found, though it underflows or overflows close by" {
+  expect search("z^60") is [zero] and zero.is_at(0, 0, :zero, 60, 1e-4)
+  expect search("z^-60") is [pole] and pole.is_at(0, 0, :pole, -60, 1e-4)
+}
+
+test "a zero that winds backward is still a zero" {
+  expect search("conj(z)") is [point] and point.is_at(0, 0, :zero, -1) and point.order() == 1
+}
+
+test "winding alone doesn't make a zero or a pole" {
+  expect search(each("z exp(1/z)", "z/abs(z)", "conj(z)/z", "z^3 exp(-1/z^2)")) fails :singular
+}
+
+test "a jump that's wholly inside the box leaves it without points" {
+  expect search("(z - 0.5) sqrt(z - 0.01) sqrt(z + 0.01)") fails :jump
+}
+
+test "too many points to count are given up" { expect search("sin(300z)") fails :crowded }
