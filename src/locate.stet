@@ -17,6 +17,9 @@ pub fn Point.order(self) -> Int {
   @turns.abs()
 }
 
+// Where it's listed and marked. This has no more digits than the size of its box can justify.
+pub fn Point.place(self) -> Complex { @box.simplest_point() }
+
 const most_cuts = 1000  // Enough for some 50 points, in a box that's a few pixels wide.
 
 // Where to try cutting a box. The later ones steer around a point that's on or near a cut.

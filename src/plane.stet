@@ -27,6 +27,43 @@ pub fn Rect.quarters(self, across: F64, up: F64) -> [Rect; 4] {
   ]
 }
 
+// A point on the line between two neighbors belongs to just one of them.
+pub fn Rect.has(self, z: Complex) -> Bool { @left <= z.re < @right and @bottom <= z.im < @top }
+
+// Returns the part that both have, which may be only an edge.
+pub fn Rect.overlap(self, other: Rect) -> Rect? {
+  part = Rect {
+    left: max(@left, other.left),
+    right: min(@right, other.right),
+    bottom: max(@bottom, other.bottom),
+    top: min(@top, other.top),
+  }
+
+  if part.left <= part.right and part.bottom <= part.top { part } else { none }
+}
+
+// The point inside it that takes the fewest digits to write.
+pub fn Rect.simplest_point(self) -> Complex {
+  Complex(simplest_between(@left, @right), simplest_between(@bottom, @top))
+}
+
+// The number in a range that takes the fewest digits to write.
+pub fn simplest_between(low: F64, high: F64) -> F64 {
+  if low <= 0 <= high { return 0 }
+  middle = (low + high) / 2
+  leading = middle.abs().log10().floor().to_int() else panic("the range is finite")
+  for exponent in reverse leading - 15..=leading + 1 {
+    digits = (middle / F64.from_decimal(1, exponent)).round().to_int() else panic("under 17 digits")
+    rounded = F64.from_decimal(digits, exponent)
+    if low <= rounded <= high { return rounded }
+  }
+
+  middle
+}
+
+expect simplest_between(-1e-9, 2e-9) == 0 and simplest_between(0.2999, 0.3002) == 0.3
+expect simplest_between(-1.41431, -1.41412) == -1.4142 and simplest_between(80, 120) == 100
+
 pub table WindowError | message: LogLine {
   backward            | "each minimum has to be below its maximum"
   too_large           | "its numbers have to be between -1e100 and 1e100"

@@ -1,0 +1,102 @@
+import math { pi }
+import ./complex { Complex }
+import ./parser
+
+const square = Rect { left: -2, right: 2, bottom: -2, top: 2 }
+
+fn found(text: Str, window: Rect = square) -> Findings { search(parser.parse(text), window) }
+
+// Whether these are all of the points, each with its turns, and nothing is uncertain.
+fn Findings.is_exactly(self, expected: [(Complex, Int)], within: F64 = 1e-7) -> Bool {
+  @uncertain.is_empty() and @has_only(expected, within)
+}
+
+fn Findings.has_only(self, expected: [(Complex, Int)], within: F64 = 1e-7) -> Bool {
+  @points.size == expected.size and expected.all(((z, turns)) => @points.any(point => {
+    (point.place() - z).abs() <= within
+      and point.turns == turns
+      and (point.kind == :zero) == (turns > 0)
+  }))
+}
+
+fn real(re: F64) -> Complex { Complex(re, 0) }
+
+test "the roots of unity are found" {
+  roots = List.filled_by(7, k => (Complex.polar(1, 2 * pi * F64(k) / 7), 1))
+  expect found("z^7 - 1").is_exactly(roots)
+}
+
+test "the zeros and poles of tan take turns" {
+  expected = List.filled_by(7, k => (real(F64(k - 3) * pi / 6), if k % 2 == 0 { -1 } else { 1 }))
+  expect found("tan(3z)").is_exactly(expected)
+}
+
+test "a point on the window's edge is in, and one just past it is out" {
+  expect found("(z - 2 - 2i)(z + 2)(z - 2.001)").is_exactly([(Complex(2, 2), 1), (real(-2), 1)])
+  expect found("gamma(z)").is_exactly([(real(0), -1), (real(-1), -1), (real(-2), -1)])
+}
+
+test "a function that has neither gives nothing" {
+  expect found(each("exp(z)", "7", "exp(40 z^2)")).is_exactly([])
+}
+
+test "a cut is one uncertain strip, and a zero away from it is still found" {
+  findings = found("log(z)")
+  expect findings.has_only([(real(1), 1)])
+  [cut] = findings.uncertain else panic("expected one area")
+  expect cut.doubt == :jump and cut.boxes == 65
+  expect cut.rect.left == -2 and 0 < cut.rect.right < 0.03
+  expect -0.03 < cut.rect.bottom < 0 < cut.rect.top < 0.03
+}
+
+test "a zero gets no marker if a jump crosses its box" {
+  expect found("sqrt(z) (z + 1 - 0.001i)").points.is_empty()
+  expect found("sqrt(z) (z + 1 - 0.1i)").has_only([(Complex(-1, 0.1), 1)])
+}
+
+test "a function that's nowhere defined, or everywhere zero, is uncertain all over" {
+  everywhere = Area { rect: square, boxes: 129 * 129, doubt: :undefined }
+  expect found("z/0").uncertain == [everywhere] and found("z/0").points.is_empty()
+  expect found("z - z").uncertain == [Area { ..everywhere, doubt: :rounding }]
+}
+
+test "the smallest and the largest windows work" {
+  close = plane.window(1 - 1e-9, 1 + 1e-9, -1e-9, 1e-9)
+  expect found("z^2 - 1", close).is_exactly([(real(1), 1)], 1e-13)
+  tiny = plane.window(-1e-100, 1e-100, -1e-100, 1e-100)
+  expect found("z - 3e-101", tiny).is_exactly([(real(3e-101), 1)], 1e-108)
+  huge = plane.window(-1e100, 1e100, -1e100, 1e100)
+  expect found("1/(z - 3e99)", huge).is_exactly([(real(3e99), -1)], 1e92)
+}
+
+// A window that's one or two boxes high is quick to search.
+const strip = Rect { left: -2, right: 2, bottom: -0.02, top: 0.02 }
+
+type Power = Int where -3 <= it <= 3
+
+test "a product of known factors gives just those points" (factors: [(i8, Power); 4]) {
+  var text = "exp(iz)", powers = Map<i8, Int>()
+  for (at, power) in factors {
+    text.add("(z - ({at}/64))^{power}")
+    powers.get_or_insert(at, 0) += power
+  }
+
+  powers.retain((_, power) => power != 0)
+  expect found(text, strip).is_exactly(powers.map((at, power) => (real(F64(at) / 64), power)))
+}
+
+test "a slanted cut is uncertain all along, and no point is in an uncertain area" (tilt: i8) {
+  angle = F64(tilt) / 10000
+  findings = found("sin(5z) log(z exp({angle} i))", strip)
+  for step in 1..200 {
+    on_cut = Complex.polar(-F64(step) / 100, -angle)
+    if strip.has(on_cut) {
+      expect findings.uncertain.any(area => area.doubt == :jump and area.rect.has(on_cut))
+    }
+  }
+
+  expect findings.points.count(point => point.place().re > 0) == 4
+  for point in findings.points {
+    expect not findings.uncertain.any(area => area.rect.has(point.place()))
+  }
+}
