@@ -96,9 +96,8 @@ fn Search.settle(self, counted: Counted) -> List<Point> {
 // from all sides at how the size changes on the way in, from two diagonals away to one. At a
 // simple zero that's about one halving, and at least 0.7 wherever in the box the zero is.
 fn kind_of_point(function: Formula, box: Rect) -> Kind? {
-  diagonal = box.width().hypot(box.height())
   halvings = List.filled_by(16, side => {
-    way = Complex.polar(diagonal, (F64(side) + 0.3) * tau / 16)
+    way = Complex.polar(box.diagonal(), (F64(side) + 0.3) * tau / 16)
     near = winding.sample(function, box.center() + way, 0)
     far = winding.sample(function, box.center() + way * 2, 0)
     far.value.abs().log2() - near.value.abs().log2()

@@ -2,11 +2,14 @@ import cli
 import io
 import scan
 import ./color
+import ./listing
 import ./parser
 import ./picture
 import ./plane
+import ./survey
 
-// Paints a function of z, with hue for direction and brightness for size.
+// Paints a function of z, with hue for direction and brightness for size, and lists its zeros and
+// poles.
 data Options {
   formula: cli.AnyText,           // such as "(z^2 - 1)/(z^2 + i)"
   window: (F64, F64, F64, F64)?,  // the ranges of re and im, or else -2 2 -2 2
@@ -39,7 +42,9 @@ fn main() -> u8 {
     return io.report(2, "colorwheel: --window: {e.message}")
   }
 
+  findings = survey.search(function, window)
   painted = picture.paint(function, picture.View(window, options.size), options.bands)
   io.save(options.out.path(), painted.ppm()) catch e { return io.report(1, "colorwheel: {e}") }
+  io.write_stdout(listing.text(findings, window)) catch e { return io.report(1, "colorwheel: {e}") }
   0
 }

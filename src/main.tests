@@ -15,6 +15,39 @@ test "it saves a PPM of the window" with scenarios {
   })
 }
 
+test "it lists each zero and pole" with scenarios {
+  expected = """
+    3 zeros (4 by order), 2 poles, 0 uncertain boxes
+
+    kind  order  turns  re           im           within
+    zero  1      +1     -1           0            1e-8
+    zero  1      +1     1            0            1e-8
+    zero  2      +2     2            1            1e-8
+    pole  1      -1     -0.64359425  1.55377397   1e-8
+    pole  1      -1     0.64359425   -1.55377397  1e-8
+
+    """
+
+  with_tool(() => {
+    expect run_command("(z^2-1)(z-2-i)^2/(z^2+2+2i) -w -3 3 -3 3 -s 8 -o a.ppm")
+      == CommandResult { stdout: expected }
+  })
+}
+
+test "it lists the uncertain boxes" with scenarios {
+  expected = """
+    0 zeros, 0 poles, 65 uncertain boxes
+
+    uncertain  left  right  bottom   top     why
+    65 boxes   -2    0.018  -0.0113  0.0197  the function jumps here
+
+    """
+
+  with_tool(() => {
+    expect run_command("sqrt(z) -s 8 -o a.ppm") == CommandResult { stdout: expected }
+  })
+}
+
 test "a mistake is explained, and nothing is written" with scenarios {
   with_tool(() => {
     expect run_command("z+*2 -o a.ppm")

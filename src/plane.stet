@@ -9,6 +9,8 @@ pub fn Rect.height(self) -> F64 { @top - @bottom }
 
 pub fn Rect.longer_side(self) -> F64 { max(@width(), @height()) }
 
+pub fn Rect.diagonal(self) -> F64 { @width().hypot(@height()) }
+
 pub fn Rect.center(self) -> Complex { Complex((@left + @right) / 2, (@bottom + @top) / 2) }
 
 // The size of its largest coordinate, which sets how finely floats can divide it.
@@ -51,14 +53,24 @@ pub fn Rect.simplest_point(self) -> Complex {
 pub fn simplest_between(low: F64, high: F64) -> F64 {
   if low <= 0 <= high { return 0 }
   middle = (low + high) / 2
-  leading = middle.abs().log10().floor().to_int() else panic("the range is finite")
+  leading = leading_exponent(middle)
   for exponent in reverse leading - 15..=leading + 1 {
-    digits = (middle / F64.from_decimal(1, exponent)).round().to_int() else panic("under 17 digits")
-    rounded = F64.from_decimal(digits, exponent)
+    rounded = round_at(middle, exponent)
     if low <= rounded <= high { return rounded }
   }
 
   middle
+}
+
+// The power of ten that the first digit stands for, as 2 is for 512.
+pub fn leading_exponent(number: F64) -> Int {
+  number.abs().log10().floor().to_int() else panic("the number is finite, and isn't zero")
+}
+
+// Rounds to a multiple of a power of ten, so that the result prints without stray digits.
+pub fn round_at(number: F64, exponent: Int) -> F64 {
+  digits = (number / F64.from_decimal(1, exponent)).round().to_int() else return number
+  F64.from_decimal(digits, exponent)
 }
 
 expect simplest_between(-1e-9, 2e-9) == 0 and simplest_between(0.2999, 0.3002) == 0.3

@@ -42,7 +42,7 @@ spec fn is_crossed_by_jump(function: Formula, box: Rect) -> Bool {
 }
 
 fn search_box(function: Formula, grid: Grid, box: Rect) -> Outcome {
-  finest = grid.window.longer_side() * 1e-9
+  finest = grid.window.longer_side() * 1e-10
   :counted(locate.points_in(function, box, finest) catch doubt { return :uncertain(doubt) })
 }
 

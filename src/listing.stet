@@ -1,0 +1,69 @@
+// The list of what was found, as text.
+import unicode
+import ./locate { Kind, Point }
+import ./plane { Rect }
+import ./survey { Area, Findings }
+
+pub fn text(findings: Findings, window: Rect) -> Text {
+  var list = "{summary(findings)}\n"
+  if not findings.points.is_empty() {
+    rows = findings.points.map(point => point_row(point, window))
+    list.add(section("kind order turns re im within", rows))
+  }
+
+  if not findings.uncertain.is_empty() {
+    list.add(section("uncertain left right bottom top why", findings.uncertain.map(area_row)))
+  }
+
+  list
+}
+
+pub fn summary(findings: Findings) -> Text {
+  boxes = findings.uncertain.sum(area => area.boxes)
+  uncertain = boxes.with_noun("uncertain box", "uncertain boxes")
+  "{tally(findings.points, :zero)}, {tally(findings.points, :pole)}, {uncertain}"
+}
+
+fn tally(points: [Point], kind: Kind) -> Text {
+  orders = points.filter(point => point.kind == kind).map(point => point.order())
+  count = orders.size.with_noun(kind.name)
+  if orders.sum() == orders.size {
+    count
+  } else {
+    "{count} ({orders.sum().with_commas()} by order)"
+  }
+}
+
+fn section(headings: Str, rows: [List<Text>]) -> Text {
+  heading: List<Text> = headings.words().map(word => "{word}")
+  "\n{unicode.format_table([heading] + rows, [])}"
+}
+
+// A place is rounded to eight digits of the window. Its box is usually much smaller than that, so
+// points that mirror each other get the same digits.
+fn point_row(point: Point, window: Rect) -> List<Text> {
+  exponent = plane.leading_exponent(window.longer_side()) - 8
+  error = point.box.diagonal() + 0.75 * F64.from_decimal(1, exponent)
+  [
+    point.kind.name,
+    "{point.order()}",
+    if point.turns > 0 { "+{point.turns}" } else { "{point.turns}" },
+    "{plane.round_at(point.place().re, exponent)}",
+    "{plane.round_at(point.place().im, exponent)}",
+    "{plane.simplest_between(error, 2 * error)}",
+  ]
+}
+
+// The edges are rounded inward, so that they can't take in a point that's listed.
+fn area_row(area: Area) -> List<Text> {
+  rect = area.rect
+  slack = min(rect.width(), rect.height()) / 100
+  [
+    area.boxes.with_noun("box", "boxes"),
+    "{plane.simplest_between(rect.left, rect.left + slack)}",
+    "{plane.simplest_between(rect.right - slack, rect.right)}",
+    "{plane.simplest_between(rect.bottom, rect.bottom + slack)}",
+    "{plane.simplest_between(rect.top - slack, rect.top)}",
+    area.doubt.explanation,
+  ]
+}
