@@ -2,6 +2,7 @@
 import math { tau }
 import ./complex { Complex }
 import ./formula { Formula }
+import ./hazards
 import ./plane { Rect }
 import ./winding { Doubt }
 
@@ -35,30 +36,51 @@ const cut_places = [
   (0.7, 0.5),
 ]
 
-// A box that has been walked around.
-type Counted { box: Rect, turns: Int }
+// A function to search, with the hazards that are worked out once for all of its boxes.
+pub type Target { pub readonly function: Formula, hazards: List<Formula> }
 
-type Search { function: read Formula, finest: F64, cuts: Int = 0 }
+pub fn Target.new(function: Formula) -> Target {
+  Target { function, hazards: hazards.of(function) }
+}
+
+// A box that has been walked around. It's empty if neither the function nor a hazard winds.
+type Counted { box: Rect, turns: Int, is_empty: Bool } where not is_empty or turns == 0
+
+// What happens to the size of the values on the way in to a box.
+type Trend = vanishes | blows_up | levels_off | mixed
+
+type Search { target: read Target, finest: F64, cuts: Int = 0 }
 
 // Narrows each point down to a box of side `finest`, or as far as rounding lets it. If anything in
 // the box is in doubt, it fails with that Doubt and gives no points.
-pub fn points_in(function: Formula, box: Rect, finest: F64) -> List<Point> {
+pub fn points_in(target: Target, box: Rect, finest: F64) -> List<Point> {
   claim if succeeds {
-    result.sum(point => point.turns) == winding.turns_around(function, box)
+    result.sum(point => point.turns) == winding.turns_around(target.function, box)
   }
 
-  var search = Search { function, finest }
+  var search = Search { target, finest }
   search.narrow(search.count(box))
 }
 
 fn Search.count(self, box: Rect) -> Counted {
-  Counted { box, turns: winding.turns_around(@function, box) }
+  turns = winding.turns_around(@target.function, box)
+  Counted { box, turns, is_empty: turns == 0 and not @has_hazard(box) }
+}
+
+fn Search.has_hazard(self, box: Rect) -> Bool {
+  for hazard in @target.hazards {
+    // A hazard may jump where the function doesn't, as sqrt(z) does in sin(sqrt(z))/sqrt(z).
+    turns = winding.turns_around(hazard, box) catch :jump { continue }
+    if turns != 0 { return true }
+  }
+
+  false
 }
 
 fn Search.narrow(edit self, counted: Counted) -> List<Point> {
   claim if succeeds { result.sum(point => point.turns) == counted.turns }
 
-  if counted.turns == 0 { return [] }
+  if counted.is_empty { return [] }
   if counted.box.longer_side() <= @finest { return @settle(counted) }
   if @cuts >= most_cuts { fail Doubt.crowded }
   @cuts += 1
@@ -86,16 +108,19 @@ fn Search.cut(self, box: Rect) -> [Counted; 4]? {
 
 // Decides what's in a box that can't be made any smaller.
 fn Search.settle(self, counted: Counted) -> List<Point> {
-  require counted.turns != 0
-
-  kind = kind_of_point(@function, counted.box) else fail Doubt.singular
-  [Point { kind, box: counted.box, turns: counted.turns }]
+  Counted { box, turns, .. } = counted
+  match trend_toward(@target.function, box) {
+    :vanishes if turns != 0 => [Point { kind: :zero, box, turns }]
+    :blows_up if turns != 0 => [Point { kind: :pole, box, turns }]
+    :levels_off if turns == 0 => []  // The hazard came to nothing, as in sin(z)/z.
+    else => fail Doubt.singular
+  }
 }
 
 // The hue also winds around z exp(1/z) and z/abs(z), which neither vanish nor blow up. So look
 // from all sides at how the size changes on the way in, from two diagonals away to one. At a
 // simple zero that's about one halving, and at least 0.7 wherever in the box the zero is.
-fn kind_of_point(function: Formula, box: Rect) -> Kind? {
+fn trend_toward(function: Formula, box: Rect) -> Trend {
   halvings = List.filled_by(16, side => {
     way = Complex.polar(box.diagonal(), (F64(side) + 0.3) * tau / 16)
     near = winding.sample(function, box.center() + way, 0)
@@ -103,7 +128,7 @@ fn kind_of_point(function: Formula, box: Rect) -> Kind? {
     far.value.abs().log2() - near.value.abs().log2()
   })
 
-  if halvings.all(change => change > 0.25) { return :zero }
-  if halvings.all(change => change < -0.25) { return :pole }
-  none
+  if halvings.all(change => change > 0.25) { return :vanishes }
+  if halvings.all(change => change < -0.25) { return :blows_up }
+  if halvings.all(change => change.abs() <= 0.25) { :levels_off } else { :mixed }
 }

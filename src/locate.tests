@@ -2,7 +2,7 @@ import ./parser
 
 const box = Rect { left: -1, right: 1, bottom: -1, top: 1 }
 
-fn search(text: Str) -> List<Point> { points_in(parser.parse(text), box, 1e-9) }
+fn search(text: Str) -> List<Point> { points_in(Target(parser.parse(text)), box, 1e-9) }
 
 fn Point.is_at(self, re: F64, im: F64, kind: Kind, turns: Int, within: F64 = 1e-9) -> Bool {
   is_inside = @box.left <= re <= @box.right and @box.bottom <= im <= @box.top
@@ -47,3 +47,22 @@ test "a jump that's wholly inside the box leaves it without points" {
 }
 
 test "too many points to count are given up" { expect search("sin(300z)") fails :crowded }
+
+test "a zero and a pole that cancel are both found" {
+  expect search("(z - 0.1234)/(z - 0.1234001)") is [zero, pole]
+    and zero.is_at(0.1234, 0, :zero, 1)
+    and pole.is_at(0.1234001, 0, :pole, -1)
+  expect search("1 - 1e-20/z^5").map(point => point.turns).sorted() == [-5, 1, 1, 1, 1, 1]
+  expect search("tan(z + 1.5) + 1000").map(point => point.kind) == [:pole, :zero]
+  expect search("gamma(z/2) + 1000").map(point => point.kind) == [:zero, :pole]
+}
+
+test "a removable singularity is neither a point nor a doubt" {
+  text = each("sin(z)/z", "(1 - cos(z))/z^2", "(z^2 - 0.25)/(z - 0.5) + 3", "sin(sqrt(z))/sqrt(z)")
+  expect search(text).is_empty()
+}
+
+test "an essential singularity or a short cut is noticed, though nothing winds" {
+  expect search(each("exp(1/z)", "exp(1e-6/z)")) fails :singular
+  expect search("log((z - 1e-5)/(z + 1e-5)) + 1") fails :jump
+}

@@ -2,7 +2,7 @@
 import parallel
 import ./formula { Formula }
 import ./grid { Block, Grid }
-import ./locate { Point }
+import ./locate { Point, Target }
 import ./plane { Rect }
 import ./winding { Doubt }
 
@@ -16,7 +16,7 @@ pub data Findings { points: List<Point>, uncertain: List<Area> }
 
 pub fn search(function: Formula, window: Rect) -> Findings {
   grid = Grid(window)
-  outcomes = search_boxes(function, grid)
+  outcomes = search_boxes(Target(function), grid)
   var points = List<Point>()
   for outcome in outcomes {
     if outcome is :counted(found) {
@@ -28,22 +28,22 @@ pub fn search(function: Formula, window: Rect) -> Findings {
   Findings { points, uncertain: uncertain_areas(grid, outcomes) }
 }
 
-fn search_boxes(function: Formula, grid: Grid) -> List<Outcome> {
+fn search_boxes(target: Target, grid: Grid) -> List<Outcome> {
   claim result.size == grid.size()
   claim every at, outcome in result {
-    if is_crossed_by_jump(function, grid.box(at)) { outcome is :uncertain(:jump) }
+    if is_crossed_by_jump(target.function, grid.box(at)) { outcome is :uncertain(:jump) }
   }
 
-  parallel.filled_by(grid.size(), at => search_box(function, grid, grid.box(at)))
+  parallel.filled_by(grid.size(), at => search_box(target, grid, grid.box(at)))
 }
 
 spec fn is_crossed_by_jump(function: Formula, box: Rect) -> Bool {
   winding.turns_around(function, box) fails Doubt.jump
 }
 
-fn search_box(function: Formula, grid: Grid, box: Rect) -> Outcome {
+fn search_box(target: Target, grid: Grid, box: Rect) -> Outcome {
   finest = grid.window.longer_side() * 1e-10
-  :counted(locate.points_in(function, box, finest) catch doubt { return :uncertain(doubt) })
+  :counted(locate.points_in(target, box, finest) catch doubt { return :uncertain(doubt) })
 }
 
 // Joins uncertain boxes into rectangles, so that a cut along an axis takes one line of the list.
