@@ -17,6 +17,16 @@ pub data Grid { window: Rect, side: F64, columns: Count, rows: Count }
 // A rectangle of boxes. As in a range, `right` and `top` are just past its end.
 pub data Block { left: Int, right: Int, bottom: Int, top: Int }
 
+// The smallest block that has both.
+pub fn Block.join(self, other: Block) -> Block {
+  Block {
+    left: min(@left, other.left),
+    right: max(@right, other.right),
+    bottom: min(@bottom, other.bottom),
+    top: max(@top, other.top),
+  }
+}
+
 pub fn Grid.new(window: Rect) -> Grid {
   side = window.longer_side() / boxes_along
   Grid {
@@ -48,6 +58,16 @@ pub fn Grid.indexes(self, block: Block) -> List<Int> {
 pub fn Grid.block_at(self, index: Int) -> Block {
   (column, row) = (index % @columns, index / @columns)
   Block { left: column, right: column + 1, bottom: row, top: row + 1 }
+}
+
+// The block with one more box on each side, where the grid has one.
+pub fn Grid.around(self, block: Block) -> Block {
+  Block {
+    left: max(block.left - 1, 0),
+    right: min(block.right + 1, @columns),
+    bottom: max(block.bottom - 1, 0),
+    top: min(block.top + 1, @rows),
+  }
 }
 
 pub fn Grid.box(self, index: Int) -> Rect { @rect(@block_at(index)) }

@@ -96,7 +96,7 @@ fn Search.cut(self, box: Rect) -> [Counted; 4]? {
   for (across, up) in cut_places {
     [a, b, c, d] = box.quarters(across, up)
     counted = [@count(a), @count(b), @count(c), @count(d)] catch doubt {
-      if doubt is :undefined | :rounding { continue }
+      if doubt.is_blind_spot() { continue }
       fail doubt
     }
 

@@ -6,8 +6,16 @@ import ./locate { Point, Target }
 import ./plane { Rect }
 import ./winding { Doubt }
 
+const widest_blind_spot = 4  // In boxes.
+
 // A box has points or a doubt, and never both.
 type Outcome = counted(List<Point>) | uncertain(Doubt)
+
+fn Outcome.doubt(self) -> Doubt? {
+  if self is :uncertain(doubt) { doubt } else { none }
+}
+
+fn Outcome.is_blind_spot(self) -> Bool { self is :uncertain(doubt) and doubt.is_blind_spot() }
 
 // Neighboring boxes that are uncertain for the same reason, cut off at the window's edge.
 pub data Area { rect: Rect, boxes: Int, doubt: Doubt }
@@ -34,7 +42,14 @@ fn search_boxes(target: Target, grid: Grid) -> List<Outcome> {
     if is_crossed_by_jump(target.function, grid.box(at)) { outcome is :uncertain(:jump) }
   }
 
-  parallel.filled_by(grid.size(), at => search_box(target, grid, grid.box(at)))
+  var outcomes = parallel.filled_by(grid.size(), at => search_box(target, grid, grid.box(at)))
+  for at in 0..grid.size() {
+    if blind_spot_at(grid, outcomes, at) is some(block) {
+      go_around(target, grid, block, edit outcomes)
+    }
+  }
+
+  outcomes
 }
 
 spec fn is_crossed_by_jump(function: Formula, box: Rect) -> Bool {
@@ -44,6 +59,38 @@ spec fn is_crossed_by_jump(function: Formula, box: Rect) -> Bool {
 fn search_box(target: Target, grid: Grid, box: Rect) -> Outcome {
   finest = grid.window.longer_side() * 1e-10
   :counted(locate.points_in(target, box, finest) catch doubt { return :uncertain(doubt) })
+}
+
+// Close to a zero of high order, the hue may be lost over a patch that spans several boxes. Returns
+// the block that takes in such a patch, unless it's too wide to be called a point.
+fn blind_spot_at(grid: Grid, outcomes: [Outcome], at: Int) -> Block? {
+  if not outcomes[at].is_blind_spot() { return none }
+  var block = grid.block_at(at)
+  while max(block.right - block.left, block.top - block.bottom) <= widest_blind_spot {
+    var grown = block
+    for index in grid.indexes(grid.around(block)) {
+      if outcomes[index].is_blind_spot() { grown = grown.join(grid.block_at(index)) }
+    }
+
+    if grown == block { return block }
+    block = grown
+  }
+
+  none
+}
+
+// Searches a block as one large box. If that works, each of its boxes gets the points that it has.
+fn go_around(target: Target, grid: Grid, block: Block, edit outcomes: [Outcome]) {
+  claim every at, earlier in old outcomes {
+    if earlier is :uncertain(:jump) { outcomes[at] is :uncertain(:jump) }
+  }
+
+  indexes = grid.indexes(block)
+  if indexes.any(at => outcomes[at].doubt() is some(doubt) and not doubt.is_blind_spot()) { return }
+  :counted(points) = search_box(target, grid, grid.rect(block)) else return
+  for at in indexes {
+    outcomes[at] = :counted(points.filter(point => grid.box(at).has(point.place())))
+  }
 }
 
 // Joins uncertain boxes into rectangles, so that a cut along an axis takes one line of the list.
@@ -59,10 +106,6 @@ fn uncertain_areas(grid: Grid, outcomes: [Outcome]) -> List<Area> {
   }
 
   areas
-}
-
-fn Outcome.doubt(self) -> Doubt? {
-  if self is :uncertain(doubt) { doubt } else { none }
 }
 
 // Grows a block from one box, to the right and then upward, over boxes with the same doubt.

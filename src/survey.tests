@@ -60,6 +60,25 @@ test "a function that's nowhere defined, or everywhere zero, is uncertain all ov
   expect found("z - z").uncertain == [Area { ..everywhere, doubt: :rounding }]
 }
 
+test "a point that's exactly on a line of the grid is found once" {
+  corner = Grid(square).box(5000)
+  z = Complex(corner.left, each(corner.bottom, corner.center().im))
+  expect found("z - ({z.re} + {z.im}i)").is_exactly([(z, 1)])
+}
+
+test "a zero whose blind spot spans several boxes is one point" {
+  sixth_power = "z^6 - 6z^5 + 15z^4 - 20z^3 + 15z^2 - 6z + 1"
+  expect found("({sixth_power})(z + 1)").is_exactly([(real(1), 6), (real(-1), 1)])
+  expect found("z^200").is_exactly([(real(0), 200)])
+  expect found("z^-200").is_exactly([(real(0), -200)])
+}
+
+test "a wide blind spot stays uncertain, and so does one that a jump crosses" {
+  findings = found(each("z^400", "z^200 sqrt(z)", "exp(1/z^2)"))
+  expect findings.points.is_empty()
+  expect findings.uncertain.any(area => area.rect.has(complex.zero))
+}
+
 test "the smallest and the largest windows work" {
   close = plane.window(1 - 1e-9, 1 + 1e-9, -1e-9, 1e-9)
   expect found("z^2 - 1", close).is_exactly([(real(1), 1)], 1e-13)

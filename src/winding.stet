@@ -13,6 +13,9 @@ pub table Doubt | explanation: Str {
   singular      | "a singular point here is neither a zero nor a pole"
 }
 
+// Whether the walk couldn't see the hue, so that another path might do better.
+pub fn Doubt.is_blind_spot(self) -> Bool { self is :undefined | :rounding }
+
 const most_noise = 0.05  // A value is only used if its error is a smaller share of it than this.
 const least_jump = 0.001  // The smallest jump that's detected, as a share of the value.
 const longest_step = 0.4  // This turns the hue by 24 degrees at most, so no quadrant is skipped.
@@ -65,7 +68,7 @@ fn quarters_around(function: Formula, box: Rect) -> Int {
   // The count is a whole number of turns, with nothing to round off.
   claim if succeeds { result % 4 == 0 }
 
-  blur = max(box.longer_side() * 1e-10, box.reach() * 4 * F64.epsilon())
+  blur = box.reach() * 4 * F64.epsilon()
   var walk = Walk { function, blur }
   a = sample(function, Complex(box.left, box.bottom), blur)
   b = sample(function, Complex(box.right, box.bottom), blur)
