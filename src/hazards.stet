@@ -36,11 +36,12 @@ fn of_call(function: Function, argument: Formula) -> Formula? {
   one: Formula = :constant(complex.one)
   match function {
     :log | :sqrt | :arg => argument
+    :abs | :conj => argument  // These can make a zero that doesn't wind, as in z conj(z).
     :tan => formula.call(:cos, argument)
     :tanh => formula.call(:cosh, argument)
     :asin | :acos => formula.combine(:minus, one, :whole_power(argument, 2))
     :atan => formula.combine(:plus, one, :whole_power(argument, 2))
     :gamma => formula.combine(:over, one, formula.call(:gamma, argument))
-    :exp | :sin | :cos | :sinh | :cosh | :conj | :re | :im | :abs => none
+    :exp | :sin | :cos | :sinh | :cosh | :re | :im => none
   }
 }

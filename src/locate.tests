@@ -66,3 +66,8 @@ test "an essential singularity or a short cut is noticed, though nothing winds" 
   expect search(each("exp(1/z)", "exp(1e-6/z)")) fails :singular
   expect search("log((z - 1e-5)/(z + 1e-5)) + 1") fails :jump
 }
+
+test "a zero or a pole that doesn't wind has no order, and is in doubt" {
+  expect search(each("abs(z)", "1/abs(z)", "z conj(z)")) fails :singular
+  expect search("abs(z) + 1").is_empty()
+}

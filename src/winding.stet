@@ -10,7 +10,7 @@ pub table Doubt | explanation: Str {
   undefined     | "values here are undefined or too large to compute"
   rounding      | "values here are lost in rounding"
   crowded       | "too much happens here to count"
-  singular      | "a singular point here is neither a zero nor a pole"
+  singular      | "a singular point here has no order"
 }
 
 // Whether the walk couldn't see the hue, so that another path might do better.
