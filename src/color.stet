@@ -5,6 +5,21 @@ import ./complex { Complex }
 pub data Color { red: u8, green: u8, blue: u8 }
 
 pub const undefined = Color { red: 128, green: 128, blue: 128 }
+pub const black = Color { red: 0, green: 0, blue: 0 }
+pub const white = Color { red: 255, green: 255, blue: 255 }
+
+// Lays `other` over it, where `cover` goes from 0 for none to 1 for all.
+pub fn Color.mix(self, other: Color, cover: F64) -> Color {
+  Color {
+    red: mix_channel(@red, other.red, cover),
+    green: mix_channel(@green, other.green, cover),
+    blue: mix_channel(@blue, other.blue, cover),
+  }
+}
+
+fn mix_channel(from: u8, to: u8, share: F64) -> u8 {
+  u8((F64(from) + (F64(to) - F64(from)) * share).round().to_int_clamped(0, 255))
+}
 
 // Which contour bands to add. A band of size is one doubling, and `grid` adds one for each 30
 // degrees of direction.
@@ -14,7 +29,7 @@ pub fn of_value(value: Complex?, bands: Bands) -> Color {
   claim (result == undefined) == (value is none)
 
   number = value else return undefined
-  if number == complex.zero { return Color { red: 0, green: 0, blue: 0 } }
+  if number == complex.zero { return black }
   doublings = min(number.abs(), F64.max_value()).log2()
   turn = (number.arg() / tau).floor_mod(1)
   shade = match bands {
@@ -47,7 +62,7 @@ fn on_wheel(turn: F64, lightness: F64) -> Color {
   // The third channel eases in and out, or the picture would have a crease at each pure color.
   sixths = turn * 6
   share = (1 - (sixths * pi).cos()) / 2
-  middle = u8((F64(low) + F64(high - low) * share).round().to_int_clamped(0, 255))
+  middle = mix_channel(low, high, share)
   match sixths.to_int_clamped(0, 5) {
     0 => Color { red: high, green: middle, blue: low }
     1 => Color { red: middle, green: high, blue: low }

@@ -3,6 +3,7 @@ import io
 import scan
 import ./color
 import ./listing
+import ./marks
 import ./parser
 import ./picture
 import ./plane
@@ -43,7 +44,9 @@ fn main() -> u8 {
   }
 
   findings = survey.search(function, window)
-  painted = picture.paint(function, picture.View(window, options.size), options.bands)
+  var painted = picture.paint(function, picture.View(window, options.size), options.bands)
+  marks.hatch(edit painted, findings.uncertain)
+  marks.draw_markers(edit painted, findings.points)
   io.save(options.out.path(), painted.ppm()) catch e { return io.report(1, "colorwheel: {e}") }
   io.write_stdout(listing.text(findings, window)) catch e { return io.report(1, "colorwheel: {e}") }
   0

@@ -27,6 +27,13 @@ pub fn View.pixel_center(self, column: Int, row: Int) -> Complex {
   @window.center() + Complex(across * @window.width(), -down * @window.height())
 }
 
+// How far across and down a point is, in pixels from the top left corner.
+pub fn View.position(self, z: Complex) -> (F64, F64) {
+  across = (z.re - @window.left) / @window.width()
+  down = (@window.top - z.im) / @window.height()
+  (across * F64(@width), down * F64(@height))
+}
+
 pub data Picture { view: View, pixels: List<Color> } where pixels.size == view.width * view.height
 
 pub fn paint(function: Formula, view: View, bands: Bands) -> Picture {
