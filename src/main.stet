@@ -5,16 +5,17 @@ import ./color
 import ./listing
 import ./marks
 import ./parser
-import ./picture
+import ./picture { Picture }
 import ./plane
-import ./survey
+import ./survey { Findings }
+import ./svg
 
 // Paints a function of z, with hue for direction and brightness for size, and lists its zeros and
 // poles.
 data Options {
   formula: cli.AnyText,           // such as "(z^2 - 1)/(z^2 + i)"
   window: (F64, F64, F64, F64)?,  // the ranges of re and im, or else -2 2 -2 2
-  out: cli.File,                  // the picture to write
+  out: cli.File,                  // the picture to write, ending in .svg or .ppm
   size: picture.Side = 800,       // pixels along the longer side
   bands: color.Bands = :size,     // contour bands
 }
@@ -25,6 +26,23 @@ Options is cli.Cli {
   out as "-o --out FILE",
   size as "-s --size PIXELS",
   bands as "--bands"
+}
+
+type Format = svg | ppm
+
+fn format_of(file_name: Str) -> Format? {
+  Format.from_name((try file_name.cut_last('.').1).lower_ascii())
+}
+
+fn render(format: Format, formula: Str, take painted: Picture, findings: Findings) -> List<u8> {
+  marks.hatch(edit painted, findings.uncertain)
+  match format {
+    :svg => svg.page(formula, painted, findings).into_bytes()
+    :ppm => {
+      marks.draw_markers(edit painted, findings.points)
+      painted.ppm()
+    }
+  }
 }
 
 fn report_mistake(formula: Str, mistake: scan.ParseError) -> u8 {
@@ -43,11 +61,13 @@ fn main() -> u8 {
     return io.report(2, "colorwheel: --window: {e.message}")
   }
 
+  format = format_of(options.out.text())
+    else return io.report(2, "colorwheel: --out: the name has to end in .svg or .ppm")
+
   findings = survey.search(function, window)
-  var painted = picture.paint(function, picture.View(window, options.size), options.bands)
-  marks.hatch(edit painted, findings.uncertain)
-  marks.draw_markers(edit painted, findings.points)
-  io.save(options.out.path(), painted.ppm()) catch e { return io.report(1, "colorwheel: {e}") }
+  painted = picture.paint(function, picture.View(window, options.size), options.bands)
+  contents = render(format, formula, painted, findings)
+  io.save(options.out.path(), contents) catch e { return io.report(1, "colorwheel: {e}") }
   io.write_stdout(listing.text(findings, window)) catch e { return io.report(1, "colorwheel: {e}") }
   0
 }

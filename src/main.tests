@@ -1,5 +1,5 @@
 // These tests run the real main on a simulated machine.
-import server/scenarios { CommandResult, read_file_bytes, run_command }
+import server/scenarios { CommandResult, read_file, read_file_bytes, run_command }
 
 fn with_tool(scene: fn()) { scenarios.run(main, autostart: false, scene) }
 
@@ -12,6 +12,17 @@ test "it saves a PPM of the window" with scenarios {
     expect run_command("-z^2 -w -4 4 -1 1 -s 40 -o a.ppm").exit_code == 0
     saved = read_file_bytes("a.ppm") else panic("no picture")
     expect saved.starts_with("P6\n40 10\n255\n") and saved.size == 13 + 3 * 40 * 10
+  })
+}
+
+test "it saves an SVG with a title, and a marker on each point" with scenarios {
+  with_tool(() => {
+    expect run_command("(z-1)^2/(z-i)^3 -s 40 -o a.SVG").exit_code == 0
+    saved = read_file("a.SVG") else panic("no picture")
+    expect saved.starts_with("<svg ") and saved.contains("<title>f(z) = (z-1)^2/(z-i)^3</title>")
+    expect saved.contains(`href="data:image/png;base64,iVBOR`)
+    expect saved.contains(`<g class="zero" transform="translate(600 400)">`)
+    expect saved.contains(`<g class="pole" transform="translate(400 200)">`)
   })
 }
 
@@ -54,6 +65,7 @@ test "a mistake is explained, and nothing is written" with scenarios {
       == refusal("expected a number, z, a function or (\n  z+*2\n    ^")
     expect run_command("z -w 1 0 0 1 -o a.ppm")
       == refusal("--window: each minimum has to be below its maximum")
+    expect run_command("z -o a.png") == refusal("--out: the name has to end in .svg or .ppm")
     expect run_command("z -s 0 -o a.ppm").exit_code == 2
     expect run_command("z -s 8193 -o a.ppm").exit_code == 2
     expect read_file_bytes("a.ppm") is none
