@@ -57,7 +57,7 @@ fn slope(function: Function, z: Complex, value: Complex) -> F64 {
     :exp => value.abs()
     :log | :arg => 1 / z.abs()
     :sqrt => 0.5 / value.abs()
-    :sin | :cos | :sinh | :cosh => 1 + value.abs()
+    :sin | :cos | :sinh | :cosh => value.abs().hypot(1)
     :tan => (complex.one + value * value).abs()
     :tanh => (complex.one - value * value).abs()
     :asin | :acos => 1 / ((complex.one - z).abs().sqrt() * (complex.one + z).abs().sqrt())
