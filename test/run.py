@@ -1,0 +1,99 @@
+#!/usr/bin/env python3
+# Runs the built program, $PROGRAM, and checks what it writes with Python's own tools.
+import base64
+import cmath
+import colorsys
+import math
+import os
+import struct
+import subprocess
+import xml.etree.ElementTree as tree
+import zlib
+
+SVG = "{http://www.w3.org/2000/svg}"
+GRAY = bytes([128, 128, 128])
+
+
+def run(*arguments):
+    """Returns the listed points, each as (kind, order, place, within)."""
+    command = [os.environ["PROGRAM"], *arguments]
+    lines = subprocess.run(command, check=True, stdout=subprocess.PIPE, text=True).stdout.split("\n")
+    rows = [line.split() for line in lines if line.startswith(("zero ", "pole "))]
+    return [(k, int(n), complex(float(x), float(y)), float(w)) for k, n, _, x, y, w in rows]
+
+
+def read_ppm(name):
+    magic, size, depth, pixels = open(name, "rb").read().split(b"\n", 3)
+    width, height = map(int, size.split())
+    assert (magic, depth, len(pixels)) == (b"P6", b"255", 3 * width * height)
+    return width, height, pixels
+
+
+def read_png(file):
+    assert file[:8] == b"\x89PNG\r\n\x1a\n"
+    chunks, at = {}, 8
+    while at < len(file):
+        end = at + 8 + int.from_bytes(file[at : at + 4], "big")
+        assert zlib.crc32(file[at + 4 : end]) == int.from_bytes(file[end : end + 4], "big")
+        chunks[file[at + 4 : at + 8]] = file[at + 8 : end]
+        at = end + 4
+    width, height = struct.unpack(">II", chunks[b"IHDR"][:8])
+    rows, stride = zlib.decompress(chunks[b"IDAT"]), 3 * width + 1
+    return width, height, b"".join(rows[y * stride + 1 : (y + 1) * stride] for y in range(height))
+
+
+def hue_is_the_direction():
+    run("exp(z) + 9 exp(z^2/4)", "-w", "-1", "2", "-1", "1", "-s", "90", "-o", "a.ppm")
+    width, height, pixels = read_ppm("a.ppm")
+    for at in range(width * height):
+        z = complex(-1 + (at % width + 0.5) / 30, 1 - (at // width + 0.5) / 30)
+        turn = cmath.phase(cmath.exp(z) + 9 * cmath.exp(z * z / 4)) / math.tau
+        hue = colorsys.rgb_to_hsv(*pixels[3 * at : 3 * at + 3])[0]
+        assert abs((hue - turn + 0.5) % 1 - 0.5) < 0.03, z
+
+
+def both_formats_have_the_same_pixels():
+    # This has a cut and a patch that overflows, and no markers.
+    for name in "a.ppm", "a.svg":
+        assert run("sqrt(z) exp(exp(4z))", "-s", "300", "-o", name) == []
+    address = tree.parse("a.svg").find(f".//{SVG}image").get("href")
+    assert read_png(base64.b64decode(address.split(",")[1])) == read_ppm("a.ppm")
+    assert GRAY * 20 in read_ppm("a.ppm")[2]
+
+
+def the_picture_and_the_list_agree():
+    points = run("(z^3 - 1)^2 (z + 1.5)/(z^2 + 2i)^3", "-o", "a.svg")
+    markers = tree.parse("a.svg").find(f".//{SVG}g[@id='markers']")
+    assert len(points) == len(markers) == 6
+    for (kind, order, place, _), marker in zip(points, markers):
+        x, y = map(float, marker.get("transform")[len("translate(") : -1].split())
+        assert abs(complex(x / 200 - 2, 2 - y / 200) - place) < 1e-4
+        assert (marker.get("class"), marker.find(f"{SVG}text").text) == (kind, str(order))
+
+
+def hundreds_of_points_are_each_within_their_bounds():
+    points = run("tan(z)", "-w", "-300", "300", "-10", "10", "-o", "a.svg")
+    points.sort(key=lambda point: point[2].real)
+    assert len(points) == 381
+    for k, (kind, order, place, within) in enumerate(points, -190):
+        assert (kind, order) == ("pole" if k % 2 else "zero", 1)
+        assert abs(place - k * math.pi / 2) <= within <= 1e-5
+
+
+def the_largest_picture_is_written():
+    assert len(run("z^2 - 1", "-s", "8192", "-o", "large.ppm")) == 2
+    assert os.path.getsize("large.ppm") == len("P6\n8192 8192\n255\n") + 3 * 8192 * 8192
+    os.remove("large.ppm")
+
+
+def a_formula_as_long_as_a_command_line_does_not_crash():
+    assert run("z" * 120_000, "-w", "2", "3", "0", "0.001", "-s", "1", "-o", "a.ppm") == []
+    assert read_ppm("a.ppm")[2] == GRAY
+
+
+hue_is_the_direction()
+both_formats_have_the_same_pixels()
+the_picture_and_the_list_agree()
+hundreds_of_points_are_each_within_their_bounds()
+the_largest_picture_is_written()
+a_formula_as_long_as_a_command_line_does_not_crash()
