@@ -17,3 +17,20 @@
 4. An undefined value has a color that no other value has, and it changes no pixel but its own.
 5. A formula means what it would on a blackboard, or it's refused with the place of the mistake.
 6. The picture and the list show the same points.
+
+## Other rules
+- A point on the window's edge is listed. The boxes reach a little past the edge, so a jump just
+  outside can make the boxes along it uncertain.
+- A removable singularity, as in `sin(z)/z`, is neither marked nor uncertain.
+- An essential singularity is uncertain, and so is a zero that doesn't wind, as in `abs(z)`.
+- A box with more than some 50 points, or whose hue turns thousands of times, is uncertain.
+- A box is uncertain if a divisor overflows there, even the cosine behind a `tan`.
+- Where rounding or overflow hides the hue around a point, it's still found if the patch is at most
+  four boxes wide.
+- Boxes that are uncertain because of undefined values are listed but not striped, so that the
+  pixels beside a gray patch keep their colors.
+- A marker is drawn over whatever is under it, including the undefined pixel at a pole.
+- `0^0` is 1, and `arg(0)` is undefined. A value that underflows is painted as 0.
+- A window's numbers are within ±1e100. Each side is at least 1e-100, and at least a billionth of
+  its largest number. A formula nests at most 1,000 deep.
+- The picture replaces a file of the same name, all at once. The list is printed after it's saved.
