@@ -1,13 +1,7 @@
 # Notes
 
 ## Open questions about the spec
-- The spec doesn't say which functions a formula may use. It has the usual ones, and also `conj`,
-  `re`, `im`, `abs` and `arg`. With those, a zero can wind backward, as in `conj(z)`. So whether a
-  point is a zero or a pole goes by the size of the values near it, and its order is the size of
-  its winding count.
-- The spec only calls a box uncertain if a jump crosses it. Any other box whose count can't be
-  trusted is reported the same way, with its own reason, so that it doesn't look empty.
-- The last line of the spec mentions sound as WAV. Nothing here makes a sound, so there's none.
+None.
 
 ## Rules that must always hold
 1. A marker stands on a real zero or pole, and its order is the whole number of turns that the hue
@@ -19,6 +13,12 @@
 6. The picture and the list show the same points.
 
 ## Other rules
+- A formula may use `conj`, `re`, `im`, `abs` and `arg` as well as the usual functions. With those,
+  a zero can wind backward, as in `conj(z)`. So whether a point is a zero or a pole goes by the size
+  of the values near it, and its order is the size of its winding count.
+- Any box whose count can't be trusted is reported as uncertain, just as one that a jump crosses is,
+  with its own reason, so that it doesn't look empty.
+- The command makes no sound, and writes no WAV.
 - A point on the window's edge is listed. The boxes reach a little past the edge, so a jump just
   outside can make the boxes along it uncertain.
 - A removable singularity, as in `sin(z)/z`, is neither marked nor uncertain.
