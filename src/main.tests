@@ -56,6 +56,24 @@ test "it lists the uncertain boxes" with scenarios {
 
   with_tool(() => {
     expect run_command("sqrt(z) -s 8 -o a.ppm") == CommandResult { stdout: expected }
+    expect run_command("-s 40 -o a.ppm -sqrt(z)") == CommandResult { stdout: expected }
+  })
+}
+
+test "a formula may start with a minus, before the options" with scenarios {
+  expected = """
+    3 zeros, 0 poles, 0 uncertain boxes
+
+    kind  order  turns  re           im  within
+    zero  1      +1     -3.14159265  0   1e-8
+    zero  1      +1     0            0   1e-8
+    zero  1      +1     3.14159265   0   1e-8
+
+    """
+
+  with_tool(() => {
+    expect run_command("-sin(z) -w -4 4 -1 1 -s 40 -o a.svg") == CommandResult { stdout: expected }
+    expect read_file("a.svg") is some(saved) and saved.contains("<title>f(z) = -sin(z)</title>")
   })
 }
 

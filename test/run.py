@@ -80,6 +80,12 @@ def hundreds_of_points_are_each_within_their_bounds():
         assert abs(place - k * math.pi / 2) <= within <= 1e-5
 
 
+def a_formula_may_start_with_a_minus():
+    assert run("-z^2+1", "-o", "a.ppm") == [("zero", 1, -1, 1e-8), ("zero", 1, 1, 1e-8)]
+    points = run("-s", "40", "-(z-1)/(z+i)^2", "--out", "a.svg")
+    assert points == [("zero", 1, 1, 1e-8), ("pole", 2, -1j, 1e-8)]
+
+
 def the_largest_picture_is_written():
     assert len(run("z^2 - 1", "-s", "8192", "-o", "large.ppm")) == 2
     assert os.path.getsize("large.ppm") == len("P6\n8192 8192\n255\n") + 3 * 8192 * 8192
@@ -95,5 +101,6 @@ hue_is_the_direction()
 both_formats_have_the_same_pixels()
 the_picture_and_the_list_agree()
 hundreds_of_points_are_each_within_their_bounds()
+a_formula_may_start_with_a_minus()
 the_largest_picture_is_written()
 a_formula_as_long_as_a_command_line_does_not_crash()
