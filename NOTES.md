@@ -11,6 +11,8 @@ None.
 4. An undefined value has a color that no other value has, and it changes no pixel but its own.
 5. A formula means what it would on a blackboard, or it's refused with the place of the mistake.
 6. The picture and the list show the same points.
+7. A formula that starts with a minus sign gives the same list and the same plot as that formula in
+   parentheses.
 
 ## Other rules
 - A formula may use `conj`, `re`, `im`, `abs` and `arg` as well as the usual functions. With those,

@@ -90,6 +90,21 @@ test "a mistake is explained, and nothing is written" with scenarios {
   })
 }
 
+test "beside any formula, -h gives help and a mistyped option is refused" with scenarios {
+  formula = each("z", "-z", "-sin(z)")
+  with_tool(() => {
+    help = run_command("{formula} -o a.ppm -h")
+    expect help.exit_code == 0 and help.stdout.starts_with("usage: colorwheel")
+    for typo in ["-x", "-e", "-s40", "-svg", "-size 40", "--sise=40", "-ob.ppm", "-o", "-w 0 1"] {
+      expect run_command("{formula} -o a.ppm {typo}").exit_code == 2
+      expect run_command("{typo} {formula} -o a.ppm").exit_code == 2
+    }
+
+    expect run_command("{formula} -s40 -o a.ppm").stderr.contains("Put a space before")
+    expect read_file_bytes("a.ppm") is none and read_file_bytes("b.ppm") is none
+  })
+}
+
 test "a picture that can't be saved is an error" with scenarios {
   with_tool(() => {
     result = run_command("z -s 4 -o nowhere/a.ppm")

@@ -5,8 +5,10 @@ import cmath
 import colorsys
 import math
 import os
+import pathlib
 import struct
 import subprocess
+import tempfile
 import xml.etree.ElementTree as tree
 import zlib
 
@@ -20,6 +22,15 @@ def run(*arguments):
     lines = subprocess.run(command, check=True, stdout=subprocess.PIPE, text=True).stdout.split("\n")
     rows = [line.split() for line in lines if line.startswith(("zero ", "pole "))]
     return [(k, int(n), complex(float(x), float(y)), float(w)) for k, n, _, x, y, w in rows]
+
+
+def run_alone(*arguments):
+    """Runs in an empty folder, and returns the exit code, both outputs and the files left there."""
+    with tempfile.TemporaryDirectory(dir=".") as folder:
+        command = [os.environ["PROGRAM"], *arguments]
+        done = subprocess.run(command, cwd=folder, capture_output=True, text=True)
+        files = {file.name: file.read_bytes() for file in pathlib.Path(folder).iterdir()}
+        return done.returncode, done.stdout, done.stderr, files
 
 
 def read_ppm(name):
@@ -86,6 +97,23 @@ def a_formula_may_start_with_a_minus():
     assert points == [("zero", 1, 1, 1e-8), ("pole", 2, -1j, 1e-8)]
 
 
+def any_formula_with_a_minus_paints_as_it_does_in_parentheses():
+    # This needs the built program, whose limits can deny a file that the simulated one may write.
+    # The names come from its own message, so that a new function is tried too.
+    names = run_alone("x", "-o", "a.ppm")[2].split("The names are ")[1].split("\n")[0].split(", ")
+    assert "sqrt" in names
+    for start in names + ["", "2", ".5", " ", "+", "-", "-sin"]:
+        formula = f"-{start}(z-1)/z"
+        for out in ["-o", "a.ppm"], ["--out=a.ppm"]:
+            options = [["-s", "40"], out, ["-w", "-2", "2", "-.1", ".1"], ["--bands", "grid"]]
+            expected = code, _, errors, files = run_alone(f"({formula})", *sum(options, []))
+            assert (code, errors, list(files)) == (0, "", ["a.ppm"]), formula
+            assert run_alone(*sum(options, []), "--", formula) == expected, formula
+            for at in range(len(options) + 1):
+                arguments = sum(options[:at] + [[formula]] + options[at:], [])
+                assert run_alone(*arguments) == expected, arguments
+
+
 def the_largest_picture_is_written():
     assert len(run("z^2 - 1", "-s", "8192", "-o", "large.ppm")) == 2
     assert os.path.getsize("large.ppm") == len("P6\n8192 8192\n255\n") + 3 * 8192 * 8192
@@ -102,5 +130,6 @@ both_formats_have_the_same_pixels()
 the_picture_and_the_list_agree()
 hundreds_of_points_are_each_within_their_bounds()
 a_formula_may_start_with_a_minus()
+any_formula_with_a_minus_paints_as_it_does_in_parentheses()
 the_largest_picture_is_written()
 a_formula_as_long_as_a_command_line_does_not_crash()
