@@ -13,6 +13,7 @@ None.
 6. The picture and the list show the same points.
 7. A formula that starts with a minus sign gives the same list and the same plot as that formula in
    parentheses.
+8. The only file that a run creates or changes is the picture that the user named.
 
 ## Other rules
 - A formula may use `conj`, `re`, `im`, `abs` and `arg` as well as the usual functions. With those,

@@ -62,6 +62,8 @@ Proved:
 - Before markers and stripes, each pixel's color depends only on the value at its own center, and
   it's the undefined gray exactly when there's no value there. Stripes neither add that gray nor
   cover it. Deciding whether there's a value is only tested.
+- The only thing that a run does with files is to save to the name that it read for `-o`. Reading
+  that name from the command line is only tested.
 
 Checked on every search: the turns of a box's four quarters add up to its own, or else it's
 uncertain. Given that check, it's proved that the points found in a box add up to its turns.

@@ -53,6 +53,12 @@ fn report_mistake(formula: Str, mistake: scan.ParseError) -> u8 {
 }
 
 fn main() -> u8 {
+  // A run changes no file but the picture that --out names.
+  claim never uses files except [io.save]
+  claim before io.save(path) {
+    last cli.read<Options> returned given and path == given.out.path()
+  }
+
   options = cli.read<Options>("colorwheel") catch e { return cli.report(e) }
   formula = options.formula.text()
   function = parser.parse(formula) catch e { return report_mistake(formula, e) }
