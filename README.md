@@ -30,7 +30,8 @@ More to try:
 | `-s PIXELS` | The plot's longer side, from 1 to 8192, and 800 by default. It doesn't affect the list. |
 | `--bands size\|grid\|off` | A band for each doubling of size (the default), also one for each 30° of hue, or none. |
 
-It exits with 2 for a mistake in the formula or an option, and with 1 if it can't write.
+The formula may come before, between or after the options, even if it starts with a minus sign.
+The command exits with 2 for a mistake in the formula or an option, and with 1 if it can't write.
 
 ## Formulas
 A formula has `z`, `i`, `pi`, `e`, numbers, `+ - * / ^`, parentheses, and the functions `exp`, `log`

@@ -1,6 +1,7 @@
 import cli
 import io
 import scan
+import system { Setting }
 import ./color
 import ./listing
 import ./marks
@@ -26,6 +27,28 @@ Options is cli.Cli {
   out as "-o --out FILE",
   size as "-s --size PIXELS",
   bands as "--bands"
+}
+
+// A command line for std/cli to read in place of the real one.
+type CommandLine { words: List<Setting> }
+
+CommandLine is Env {
+  fn args(self) -> List<Setting> { @words }
+  forward get, get_hidden, get_any, names
+}
+
+// std/cli refuses -sin(z), which could be -s with a size joined to it. But no size starts with a
+// letter, so that's the formula, and the options are read again with a plain z in its place.
+fn read_options() -> Options {
+  cli.read<Options>("colorwheel") catch e {
+    (:ambiguous, some(at)) = (e.reason, e.position) else fail e
+    var words = Env.args()
+    formula = replace(edit words[at], "z")
+    if formula.bytes is not ['-', 's', 'a'..='z', ..] { fail e }
+    with Env = CommandLine { words } {
+      Options { ..cli.read<Options>("colorwheel"), formula: cli.AnyText("{formula}") }
+    }
+  }
 }
 
 type Format = svg | ppm
@@ -59,7 +82,7 @@ fn main() -> u8 {
     last cli.read<Options> returned given and path == given.out.path()
   }
 
-  options = cli.read<Options>("colorwheel") catch e { return cli.report(e) }
+  options = read_options() catch e { return cli.report(e) }
   formula = options.formula.text()
   function = parser.parse(formula) catch e { return report_mistake(formula, e) }
   (left, right, bottom, top) = options.window else (-2.0, 2.0, -2.0, 2.0)
