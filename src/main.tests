@@ -90,6 +90,40 @@ test "a mistake is explained, and nothing is written" with scenarios {
   })
 }
 
+test "an exponent whose end is unclear is refused, and nothing is written" with scenarios {
+  question = "is this in the exponent or after it? Write a^(b c) or a^b*c"
+  with_tool(() => {
+    expect run_command("e^iz-1 -o a.svg") == refusal("{question}\n  e^iz-1\n     ^")
+    expect run_command("'1-e^-2 z' -o a.svg") == refusal("{question}\n  1-e^-2 z\n         ^")
+    expect read_file_bytes("a.svg") is none
+  })
+}
+
+test "an exponent whose end is clear is painted" with scenarios {
+  one_zero = """
+    1 zero, 0 poles, 0 uncertain boxes
+
+    kind  order  turns  re  im  within
+    zero  1      +1     0   0   1e-8
+
+    """
+
+  two_zeros = """
+    2 zeros (4 by order), 0 poles, 0 uncertain boxes
+
+    kind  order  turns  re  im  within
+    zero  3      +3     0   0   1e-8
+    zero  1      +1     1   0   1e-8
+
+    """
+
+  with_tool(() => {
+    expect run_command("e^(iz)-1 -s 40 -o a.svg") == CommandResult { stdout: one_zero }
+    expect run_command("'e^(i pi/2)z^2(z-1)e^z sin(z)' -s 40 -o a.ppm")
+      == CommandResult { stdout: two_zeros }
+  })
+}
+
 test "beside any formula, -h gives help and a mistyped option is refused" with scenarios {
   formula = each("z", "-z", "-sin(z)")
   with_tool(() => {
