@@ -1,6 +1,7 @@
 import ./formula { Operator }
 
 const somewhere = Complex { re: 0.75, im: -1.5 }
+const unclear_exponent = "is this in the exponent or after it? Write a^(b c) or a^b*c"
 
 fn value_of(text: Str) -> Complex? { parse(text).value_at(somewhere) }
 
@@ -24,6 +25,45 @@ test "factors side by side are multiplied" {
   expect parse("exp(2piiz)") == parse("exp(2*pi*i*z)")
   expect parse("zsinh(z) ln(z)") == parse("z*sinh(z)*log(z)")
   expect parse("1/2*3z") == parse("1.5*z")
+}
+
+test "a factor right after a power multiplies it, unless it could belong to the exponent" {
+  atoms = ["z", "e", "pi", "2", "1e-3", "(1+i)", "(e^2)", "(z-z)", "sqrt(2)", "sin(z)"]
+  before = each("", "-", "z+", "z*", "z^", "e^-", "exp(")
+  after = if before.ends_with("(") { ")" } else { "" }
+  (sign, gap) = (each("", "-"), each("", " \t"))
+  for base in atoms {
+    for exponent in atoms {
+      power = [base, "^", sign, exponent].join(gap)
+      head = "{before}{power}{gap}"
+      for factor in ["z", "i", "(z-1)", "cos(z)"] {
+        text = "{head}{factor}{after}"
+        if power.contains("z") or power.ends_with(")") {
+          expect value_of(text) == value_of("{head}*{factor}{after}")
+        } else {
+          expect mistake_in(text) == "{head.size + 1}: {unclear_exponent}"
+        }
+      }
+    }
+  }
+}
+
+test "everyday exponents are read as on a blackboard, or refused" {
+  for (text, column) in [
+    ("e^iz", 4),
+    ("e^2z", 4),
+    ("e^-2 z", 6),
+    ("2^i(z-1)", 4),
+    ("ze^iz", 5),
+    ("1/e^iz", 6),
+  ] {
+    expect mistake_in(text) == "{column}: {unclear_exponent}"
+  }
+
+  expect parse("e^(iz)") == parse("e^(i*z)") and parse("e^2*z") == parse("(e^2)*z")
+  expect parse("e^(i pi/2)z") == parse("(e^(i*pi/2))*z")
+  expect parse("e^z sin(z)") == parse("(e^z)*sin(z)")
+  expect parse("z^2i") == parse("(z^2)*i") and parse("(e^2)z") == parse("(e^2)*z")
 }
 
 test "an e is part of a number only if digits follow it" {
