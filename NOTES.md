@@ -33,6 +33,7 @@ None.
 - Boxes that are uncertain because of undefined values are listed but not striped, so that the
   pixels beside a gray patch keep their colors.
 - A marker is drawn over whatever is under it, including the undefined pixel at a pole.
+- `1/e^iz` is unclear in two ways, and its message is the one about the exponent.
 - `0^0` is 1, and `arg(0)` is undefined. A value that underflows is painted as 0.
 - A window's numbers are within ±1e100. Each side is at least 1e-100, and at least a billionth of
   its largest number. A formula nests at most 1,000 deep.

@@ -37,7 +37,11 @@ The command exits with 2 for a mistake in the formula or an option, and with 1 i
 A formula has `z`, `i`, `pi`, `e`, numbers, `+ - * / ^`, parentheses, and the functions `exp`, `log`
 (or `ln`), `sqrt`, `sin`, `cos`, `tan`, `sinh`, `cosh`, `tanh`, `asin`, `acos`, `atan`, `gamma`,
 `conj`, `re`, `im`, `abs` and `arg`. Many-valued ones take their principal value. Factors side by
-side are multiplied, so `e^2z` is `(e^2)*z`. `1/2z` is refused, since people read it both ways.
+side are multiplied, but `1/2z` is refused, since people read it both ways.
+
+So is `e^iz`: a power that has no `z` in it, and whose exponent doesn't end with `)`, may not be
+followed by another factor with no operator between them. Spaces make no difference. Write `e^(iz)`
+or `e^i*z`. The rule doesn't cover a power that has a `z` in it, so `z^2i` is still `(z^2)*i`.
 
 ## Reading the result
 - Red is positive, and the hue goes counterclockwise through green and blue. Black is 0, and white

@@ -47,7 +47,7 @@ fn parse_product(edit input: Scanner) -> Formula {
     } else if input.eat_token("/") {
       product = formula.combine(:over, product, parse_signed(edit input))
       follows_divisor = true
-    } else if input.skip_to_token() is some(next) and (next == '(' or letters.has(next)) {
+    } else if is_factor_next(edit input) {
       // People read 1/2z both ways, and a guess would paint the wrong function.
       if follows_divisor {
         fail input.error("is this above or below the line? Write a/(b c) or a/b*c")
@@ -58,6 +58,11 @@ fn parse_product(edit input: Scanner) -> Formula {
       return product
     }
   }
+}
+
+// Returns whether what comes next is a factor with no operator before it.
+fn is_factor_next(edit input: Scanner) -> Bool {
+  input.skip_to_token() is some(next) and (next == '(' or letters.has(next))
 }
 
 fn parse_signed(edit input: Scanner) -> Formula {
@@ -73,7 +78,17 @@ fn parse_signed(edit input: Scanner) -> Formula {
 
 fn parse_power(edit input: Scanner) -> Formula {
   base = parse_atom(edit input)
-  if input.eat_token("^") { formula.combine(:power, base, parse_signed(edit input)) } else { base }
+  if not input.eat_token("^") { return base }
+  start = input.offset()
+  power = formula.combine(:power, base, parse_signed(edit input))
+  is_closed = input.text_since(start).trim_end().ends_with(")")
+
+  // People read e^2z both ways. A power is a constant here exactly when it has no z in it.
+  if power is :constant(_) and not is_closed and is_factor_next(edit input) {
+    fail input.error("is this in the exponent or after it? Write a^(b c) or a^b*c")
+  }
+
+  power
 }
 
 fn parse_atom(edit input: Scanner) -> Formula {
