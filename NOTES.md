@@ -36,5 +36,7 @@ None.
 - `1/e^iz` is unclear in two ways, and its message is the one about the exponent.
 - `0^0` is 1, and `arg(0)` is undefined. A value that underflows is painted as 0.
 - A window's numbers are within ±1e100. Each side is at least 1e-100, and at least a billionth of
-  its largest number. A formula nests at most 1,000 deep.
+  its largest number.
+- A formula nests at most 1,000 deep. The whole of it is the first level, and each pair of
+  parentheses, sign and exponent opens another.
 - The picture replaces a file of the same name, all at once. The list is printed after it's saved.

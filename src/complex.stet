@@ -107,6 +107,8 @@ pub fn Complex.acos(self) -> Complex {
 }
 
 pub fn Complex.atan(self) -> Complex {
+  decreases if @im < 0 { 1 } else { 0 }
+
   if @im < 0 { return -(-self).atan() }
   angle = Complex((1 - @im) * (1 + @im) - @re * @re, 2 * @re).arg()
   Complex(angle / 2, (4 * @im / (@re * @re + (1 - @im) * (1 - @im))).log1p() / 4)

@@ -16,6 +16,9 @@ const letters = ascii_set_where(c => c is 'a'..='z' | 'A'..='Z')
 
 // Fails with a scan.ParseError, which says where the mistake is.
 pub fn parse(text: Str) -> Formula {
+  // Reading comes to an end, whatever the text is.
+  claim terminates
+
   var input = scan.new(text)
   whole = parse_sum(edit input) catch TooDeep(_) {
     fail input.error("the formula is nested too deeply")
@@ -26,6 +29,9 @@ pub fn parse(text: Str) -> Formula {
 }
 
 fn parse_sum(edit input: Scanner) -> Formula {
+  claim if succeeds { input.remaining() < (old input).remaining() }
+
+  // allow(deep-input): NOTES.md sets the limit, and test/run.py runs the deepest formulas.
   var sum = parse_product(edit input)
   loop {
     if input.eat_token("+") {
@@ -39,6 +45,8 @@ fn parse_sum(edit input: Scanner) -> Formula {
 }
 
 fn parse_product(edit input: Scanner) -> Formula {
+  claim if succeeds { input.remaining() < (old input).remaining() }
+
   var product = parse_signed(edit input), follows_divisor = false
   loop {
     if input.eat_token("*") {
@@ -53,7 +61,8 @@ fn parse_product(edit input: Scanner) -> Formula {
         fail input.error("is this above or below the line? Write a/(b c) or a/b*c")
       }
 
-      product = formula.combine(:times, product, parse_power(edit input))
+      // It has no sign, but parse_signed is what counts the nesting.
+      product = formula.combine(:times, product, parse_signed(edit input))
     } else {
       return product
     }
@@ -67,6 +76,7 @@ fn is_factor_next(edit input: Scanner) -> Bool {
 
 fn parse_signed(edit input: Scanner) -> Formula {
   max_depth 1000
+  claim if succeeds { input.remaining() < (old input).remaining() }
 
   if input.eat_token("+") { return parse_signed(edit input) }
   if input.eat_token("-") {
@@ -77,6 +87,8 @@ fn parse_signed(edit input: Scanner) -> Formula {
 }
 
 fn parse_power(edit input: Scanner) -> Formula {
+  claim if succeeds { input.remaining() < (old input).remaining() }
+
   base = parse_atom(edit input)
   if not input.eat_token("^") { return base }
   start = input.offset()
@@ -92,6 +104,8 @@ fn parse_power(edit input: Scanner) -> Formula {
 }
 
 fn parse_atom(edit input: Scanner) -> Formula {
+  claim if succeeds { input.remaining() < (old input).remaining() }
+
   match input.skip_to_token() {
     some('(') => parse_parentheses(edit input)
     some(next) if digits_and_point.has(next) => parse_number(edit input)
@@ -101,6 +115,8 @@ fn parse_atom(edit input: Scanner) -> Formula {
 }
 
 fn parse_parentheses(edit input: Scanner) -> Formula {
+  claim if succeeds { input.remaining() < (old input).remaining() }
+
   if not input.eat_token("(") { fail input.error("expected (, as in sin(z)") }
   inside = parse_sum(edit input)
   if not input.eat_token(")") { fail input.error("expected an operator or )") }
@@ -108,6 +124,8 @@ fn parse_parentheses(edit input: Scanner) -> Formula {
 }
 
 fn parse_number(edit input: Scanner) -> Formula {
+  claim if succeeds { input.remaining() < (old input).remaining() }
+
   start = input.offset()
   input.skip_while(digits_and_point)
 
@@ -126,6 +144,8 @@ fn parse_number(edit input: Scanner) -> Formula {
 
 // Names may run together, as in 2piiz, so this takes the longest one that comes next.
 fn parse_name(edit input: Scanner) -> Formula {
+  claim if succeeds { input.remaining() < (old input).remaining() }
+
   candidates = Function.all.filter(function => input.rest.starts_with(function.name))
   if candidates.max_by(function => function.name.size) is some(function) {
     _ = input.eat(function.name)

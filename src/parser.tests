@@ -117,6 +117,16 @@ test "a mistake is refused, with its place" {
   expect mistake_in("(".repeat(5000)).ends_with("the formula is nested too deeply")
 }
 
+test "every kind of nesting counts toward the limit" {
+  opening = each("(", "z(", "2 (", "z*(", "z/(", "z+(", "sin(", "zsin(", "z ln(", "z^", "-", "+")
+  closing = if opening.ends_with("(") { ")" } else { "" }
+
+  // The z in the middle is a level too.
+  expect mistake_in("{opening.repeat(999)}z{closing.repeat(999)}") == "accepted"
+  expect mistake_in("{opening.repeat(1000)}z{closing.repeat(1000)}")
+    == "{1000 * opening.size + 1}: the formula is nested too deeply"
+}
+
 test "any text is read or refused" (text: Text) { _ = mistake_in(text) }
 
 type Tree = z | number(u8) | call(Function, Tree) | binary(Operator, Tree, Tree)

@@ -125,6 +125,15 @@ def a_formula_as_long_as_a_command_line_does_not_crash():
     assert read_ppm("a.ppm")[2] == GRAY
 
 
+def the_deepest_formula_is_painted_and_a_deeper_one_is_refused():
+    options = ["-w", "2", "3", "0", "0.001", "-s", "1", "-o", "a.ppm"]
+    for opening in "z(", "zsin(":
+        code, _, errors, files = run_alone(opening * 999 + "z" + ")" * 999, *options)
+        assert (code, errors, list(files)) == (0, "", ["a.ppm"]), opening
+        code, _, errors, files = run_alone(opening * 20_000 + "z" + ")" * 20_000, *options)
+        assert (code, files) == (2, {}) and "nested too deeply" in errors, opening
+
+
 hue_is_the_direction()
 both_formats_have_the_same_pixels()
 the_picture_and_the_list_agree()
@@ -133,3 +142,4 @@ a_formula_may_start_with_a_minus()
 any_formula_with_a_minus_paints_as_it_does_in_parentheses()
 the_largest_picture_is_written()
 a_formula_as_long_as_a_command_line_does_not_crash()
+the_deepest_formula_is_painted_and_a_deeper_one_is_refused()
