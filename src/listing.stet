@@ -48,8 +48,8 @@ fn point_row(point: Point, window: Rect) -> List<Text> {
     point.kind.name,
     "{point.order()}",
     if point.turns > 0 { "+{point.turns}" } else { "{point.turns}" },
-    "{plane.round_at(point.place().re, exponent)}",
-    "{plane.round_at(point.place().im, exponent)}",
+    "{plane.round_at(point.place.re, exponent)}",
+    "{plane.round_at(point.place.im, exponent)}",
     "{plane.simplest_between(error, 2 * error)}",
   ]
 }

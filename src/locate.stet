@@ -8,9 +8,16 @@ import ./winding { Doubt }
 
 pub type Kind = zero | pole
 
-// A zero or a pole somewhere in `box`, with the turns that were counted around that box.
-pub type Point { pub readonly kind: Kind, pub readonly box: Rect, pub readonly turns: Int }
+// A zero or a pole somewhere in `box`, with the turns that were counted around that box. It's
+// listed and marked at `place`, which has no more digits than the size of the box can justify.
+pub type Point {
+  pub readonly kind: Kind,
+  pub readonly box: Rect,
+  pub readonly place: Complex,
+  pub readonly turns: Int,
+}
   claim @turns != 0
+  claim @box.has(@place)
 
 pub fn Point.order(self) -> Int {
   claim result >= 1 and (result == @turns or result == -@turns)
@@ -18,8 +25,10 @@ pub fn Point.order(self) -> Int {
   @turns.abs()
 }
 
-// Where it's listed and marked. This has no more digits than the size of its box can justify.
-pub fn Point.place(self) -> Complex { @box.simplest_point() }
+// Whether its turns are the ones that this function makes around its box.
+pub spec fn Point.is_counted_from(self, function: Formula) -> Bool {
+  winding.turns_around(function, @box) returns turns and turns == @turns
+}
 
 const most_cuts = 1000  // Enough for some 50 points, in a box that's a few pixels wide.
 
@@ -54,8 +63,15 @@ type Search { target: read Target, finest: F64, cuts: Int = 0 }
 // Narrows each point down to a box of side `finest`, or as far as rounding lets it. If anything in
 // the box is in doubt, it fails with that Doubt and gives no points.
 pub fn points_in(target: Target, box: Rect, finest: F64) -> List<Point> {
+  require box.has_area()
   claim if succeeds {
     result.sum(point => point.turns) == winding.turns_around(target.function, box)
+  }
+
+  claim if succeeds {
+    every point in result {
+      point.box.is_within(box) and point.is_counted_from(target.function)
+    }
   }
 
   var search = Search { target, finest }
@@ -78,7 +94,15 @@ fn Search.has_hazard(self, box: Rect) -> Bool {
 }
 
 fn Search.narrow(edit self, counted: Counted) -> List<Point> {
+  proved require counted.box.has_area()
+  proved require winding.turns_around(@target.function, counted.box) returns turns
+    and turns == counted.turns
   claim if succeeds { result.sum(point => point.turns) == counted.turns }
+  claim if succeeds {
+    every point in result {
+      point.box.is_within(counted.box) and point.is_counted_from(@target.function)
+    }
+  }
 
   if counted.is_empty { return [] }
   if counted.box.longer_side() <= @finest { return @settle(counted) }
@@ -94,7 +118,7 @@ fn Search.narrow(edit self, counted: Counted) -> List<Point> {
 // Counts the four quarters of a box. Returns none if the hue can't be seen along any cut.
 fn Search.cut(self, box: Rect) -> [Counted; 4]? {
   for (across, up) in cut_places {
-    [a, b, c, d] = box.quarters(across, up)
+    [a, b, c, d] = box.quarters(across, up) else continue
     counted = [@count(a), @count(b), @count(c), @count(d)] catch doubt {
       if doubt.is_blind_spot() { continue }
       fail doubt
@@ -108,10 +132,13 @@ fn Search.cut(self, box: Rect) -> [Counted; 4]? {
 
 // Decides what's in a box that can't be made any smaller.
 fn Search.settle(self, counted: Counted) -> List<Point> {
+  proved require counted.box.has_area()
+
   Counted { box, turns, .. } = counted
+  place = box.simplest_point()
   match trend_toward(@target.function, box) {
-    :vanishes if turns != 0 => [Point { kind: :zero, box, turns }]
-    :blows_up if turns != 0 => [Point { kind: :pole, box, turns }]
+    :vanishes if turns != 0 => [Point { kind: :zero, box, place, turns }]
+    :blows_up if turns != 0 => [Point { kind: :pole, box, place, turns }]
     :levels_off if turns == 0 => []  // The hazard came to nothing, as in sin(z)/z.
     else => fail Doubt.singular
   }

@@ -48,7 +48,7 @@ pub fn markers(view: View, points: [Point]) -> List<Marker> {
   claim every at, marker in result { marker.kind == points[at].kind }
 
   full_radius = max(F64(max(view.width, view.height)) / 72, 7)
-  centers = points.map(point => view.position(point.place()))
+  centers = points.map(point => view.position(point.place))
   List.filled_by(points.size, at => {
     (x, y) = centers[at]
     var radius = full_radius

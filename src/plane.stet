@@ -18,9 +18,11 @@ pub fn Rect.reach(self) -> F64 {
   max(max(@left.abs(), @right.abs()), max(@bottom.abs(), @top.abs()))
 }
 
-// Cuts it in four, at this share of its width and of its height.
-pub fn Rect.quarters(self, across: F64, up: F64) -> [Rect; 4] {
+// Cuts it in four, at this share of its width and of its height. Returns none if it's too small for
+// floats to cut there.
+pub fn Rect.quarters(self, across: F64, up: F64) -> [Rect; 4]? {
   (re, im) = (@left + @width() * across, @bottom + @height() * up)
+  if not (@left < re < @right and @bottom < im < @top) { return none }
   [
     Rect { ..self, right: re, top: im },
     Rect { ..self, left: re, top: im },
@@ -31,6 +33,12 @@ pub fn Rect.quarters(self, across: F64, up: F64) -> [Rect; 4] {
 
 // A point on the line between two neighbors belongs to just one of them.
 pub fn Rect.has(self, z: Complex) -> Bool { @left <= z.re < @right and @bottom <= z.im < @top }
+
+pub fn Rect.has_area(self) -> Bool { @left < @right and @bottom < @top }
+
+pub fn Rect.is_within(self, outer: Rect) -> Bool {
+  outer.left <= @left and @right <= outer.right and outer.bottom <= @bottom and @top <= outer.top
+}
 
 // Returns the part that both have, which may be only an edge.
 pub fn Rect.overlap(self, other: Rect) -> Rect? {
@@ -46,13 +54,21 @@ pub fn Rect.overlap(self, other: Rect) -> Rect? {
 
 // The point inside it that takes the fewest digits to write.
 pub fn Rect.simplest_point(self) -> Complex {
-  Complex(simplest_between(@left, @right), simplest_between(@bottom, @top))
+  claim if @has_area() { @has(result) }
+
+  // The right and top edges belong to its neighbors.
+  Complex(
+    simplest_between(@left, @right.nextafter(@left)),
+    simplest_between(@bottom, @top.nextafter(@bottom)),
+  )
 }
 
 // The number in a range that takes the fewest digits to write.
 pub fn simplest_between(low: F64, high: F64) -> F64 {
+  claim if low <= high { low <= result <= high }
+
   if low <= 0 <= high { return 0 }
-  middle = (low + high) / 2
+  middle = ((low + high) / 2).clamp(low, high)
   leading = leading_exponent(middle)
   for exponent in reverse leading - 15..=leading + 1 {
     rounded = round_at(middle, exponent)

@@ -32,7 +32,7 @@ pub fn search(function: Formula, window: Rect) -> Findings {
     }
   }
 
-  points.sort_by(point => (point.kind == :pole, point.place().re, point.place().im))
+  points.sort_by(point => (point.kind == :pole, point.place.re, point.place.im))
   Findings { points, uncertain: uncertain_areas(grid, outcomes) }
 }
 
@@ -89,7 +89,7 @@ fn go_around(target: Target, grid: Grid, block: Block, edit outcomes: [Outcome])
   if indexes.any(at => outcomes[at].doubt() is some(doubt) and not doubt.is_blind_spot()) { return }
   :counted(points) = search_box(target, grid, grid.rect(block)) else return
   for at in indexes {
-    outcomes[at] = :counted(points.filter(point => grid.box(at).has(point.place())))
+    outcomes[at] = :counted(points.filter(point => grid.box(at).has(point.place)))
   }
 }
 

@@ -13,7 +13,7 @@ fn Findings.is_exactly(self, expected: [(Complex, Int)], within: F64 = 1e-7) -> 
 
 fn Findings.has_only(self, expected: [(Complex, Int)], within: F64 = 1e-7) -> Bool {
   @points.size == expected.size and expected.all(((z, turns)) => @points.any(point => {
-    (point.place() - z).abs() <= within
+    (point.place - z).abs() <= within
       and point.turns == turns
       and (point.kind == :zero) == (turns > 0)
   }))
@@ -73,6 +73,16 @@ test "a zero whose blind spot spans several boxes is one point" {
   expect found("z^-200").is_exactly([(real(0), -200)])
 }
 
+test "a point is kept even if the simplest number near it is on a line of the grid" {
+  corner = Grid(Rect { left: 0, right: 4, bottom: 0, top: 4 }).box(64 * 129 + 64)
+  window = plane.window(-corner.left, 4 - corner.left, -corner.bottom, 4 - corner.bottom)
+  middle = Grid(window).box(64 * 129 + 64)
+  expect middle.left == 0 and middle.bottom == 0
+
+  z = each(Complex(-0.03, 0.5), Complex(0.5, -0.03))
+  expect found("(z - ({z.re} + {z.im}i))^200", window).is_exactly([(z, 200)], 0.05)
+}
+
 test "a wide blind spot stays uncertain, and so does one that a jump crosses" {
   findings = found(each("z^400", "z^200 sqrt(z)", "exp(1/z^2)"))
   expect findings.points.is_empty()
@@ -114,8 +124,8 @@ test "a slanted cut is uncertain all along, and no point is in an uncertain area
     }
   }
 
-  expect findings.points.count(point => point.place().re > 0) == 4
+  expect findings.points.count(point => point.place.re > 0) == 4
   for point in findings.points {
-    expect not findings.uncertain.any(area => area.rect.has(point.place()))
+    expect not findings.uncertain.any(area => area.rect.has(point.place))
   }
 }
