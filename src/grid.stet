@@ -1,5 +1,6 @@
 // The small square boxes that cover a window. Columns count from the left, and rows from the
 // bottom.
+import ./complex { Complex }
 import ./plane { Rect }
 
 const boxes_along = 128  // Along the window's longer side.
@@ -13,6 +14,7 @@ const bottom_margin = 0.36602540378443865
 type Count = Int where 1 <= it <= boxes_along + 1
 
 pub data Grid { window: Rect, side: F64, columns: Count, rows: Count }
+  where window.left.is_finite(), window.bottom.is_finite(), side.is_finite(), side > 0
 
 // A rectangle of boxes. As in a range, `right` and `top` are just past its end.
 pub data Block { left: Int, right: Int, bottom: Int, top: Int }
@@ -45,10 +47,37 @@ pub fn Grid.size(self) -> Int { @columns * @rows }
 
 pub fn Grid.index(self, column: Int, row: Int) -> Int { row * @columns + column }
 
+// Whether the block has at least one box, and none that the grid lacks.
+pub spec fn Grid.has_block(self, block: Block) -> Bool {
+  0 <= block.left < block.right <= @columns and 0 <= block.bottom < block.top <= @rows
+}
+
+pub spec fn Grid.is_in_block(self, block: Block, index: Int) -> Bool {
+  0 <= index < @columns * @rows
+    and block.left <= index % @columns < block.right
+    and block.bottom <= index / @columns < block.top
+}
+
 pub fn Grid.indexes(self, block: Block) -> List<Int> {
+  proved require @has_block(block)
+  claim every index in result { @is_in_block(block, index) }
+  claim every index in 0..@size() {
+    if @is_in_block(block, index) { result.has(index) }
+  }
+
   var indexes = List<Int>()
   for row in block.bottom..block.top {
-    for column in block.left..block.right { indexes.push(@index(column, row)) }
+    invariant every index in 0..row * @columns {
+      if @is_in_block(block, index) { indexes.has(index) }
+    }
+
+    for column in block.left..block.right {
+      invariant every index in 0..row * @columns + column {
+        if @is_in_block(block, index) { indexes.has(index) }
+      }
+
+      indexes.push(@index(column, row))
+    }
   }
 
   indexes
@@ -56,6 +85,9 @@ pub fn Grid.indexes(self, block: Block) -> List<Int> {
 
 // The block that has only the box with this index.
 pub fn Grid.block_at(self, index: Int) -> Block {
+  require 0 <= index < @size()
+  claim @has_block(result)
+
   (column, row) = (index % @columns, index / @columns)
   Block { left: column, right: column + 1, bottom: row, top: row + 1 }
 }
@@ -70,15 +102,65 @@ pub fn Grid.around(self, block: Block) -> Block {
   }
 }
 
-pub fn Grid.box(self, index: Int) -> Rect { @rect(@block_at(index)) }
+pub fn Grid.box(self, index: Int) -> Rect {
+  require 0 <= index < @size()
+  claim never panics
+
+  @rect(@block_at(index))
+}
 
 pub fn Grid.rect(self, block: Block) -> Rect {
   Rect {
-    left: @window.left + (F64(block.left) - left_margin) * @side,
-    right: @window.left + (F64(block.right) - left_margin) * @side,
-    bottom: @window.bottom + (F64(block.bottom) - bottom_margin) * @side,
-    top: @window.bottom + (F64(block.top) - bottom_margin) * @side,
+    left: @left_of(block.left),
+    right: @left_of(block.right),
+    bottom: @bottom_of(block.bottom),
+    top: @bottom_of(block.top),
   }
+}
+
+fn Grid.left_of(self, column: Int) -> F64 { @window.left + (F64(column) - left_margin) * @side }
+
+fn Grid.bottom_of(self, row: Int) -> F64 { @window.bottom + (F64(row) - bottom_margin) * @side }
+
+// Rounding leaves no gap between a block's boxes.
+pub proof fn Grid.some_box_has(self, block: Block, z: Complex) {
+  require @has_block(block), @rect(block).has(z)
+  claim any at in 0..@size() { @is_in_block(block, at) and @box(at).has(z) }
+  decreases block.right + block.top
+
+  narrower = Block { ..block, right: block.right - 1 }
+  lower = Block { ..block, top: block.top - 1 }
+  if @rect(narrower).has(z) {
+    @some_box_has(narrower, z)
+  } else if @rect(lower).has(z) {
+    @some_box_has(lower, z)
+  } else {
+    @lines_are_in_order(block.left, block.right - 1)
+    @lines_are_in_order(block.bottom, block.top - 1)
+    last = @index(block.right - 1, block.top - 1)
+    prove last % @columns == block.right - 1 and last / @columns == block.top - 1
+    prove @block_at(last) == Block { ..block, left: block.right - 1, bottom: block.top - 1 }
+    prove @box(last).left <= z.re and @box(last).bottom <= z.im
+    prove @is_in_block(block, last) and @box(last).has(z)
+  }
+}
+
+// Nor does it make a block overlap a box that's outside it.
+pub proof fn Grid.no_other_box_has(self, block: Block, at: Int, z: Complex) {
+  require @has_block(block), 0 <= at < @size()
+  claim if @rect(block).has(z) and @box(at).has(z) { @is_in_block(block, at) }
+
+  own = @block_at(at)
+  @lines_are_in_order(own.right, block.left)
+  @lines_are_in_order(block.right, own.left)
+  @lines_are_in_order(own.top, block.bottom)
+  @lines_are_in_order(block.top, own.bottom)
+}
+
+proof fn Grid.lines_are_in_order(self, first: Int, second: Int) {
+  require 0 <= first <= boxes_along + 1, 0 <= second <= boxes_along + 1
+  claim if first <= second { @left_of(first) <= @left_of(second) }
+  claim if first <= second { @bottom_of(first) <= @bottom_of(second) }
 }
 
 test "the boxes cover the window and a little more, with no gaps" (width: u8, height: u8) {

@@ -40,6 +40,10 @@ pub fn Rect.is_within(self, outer: Rect) -> Bool {
   outer.left <= @left and @right <= outer.right and outer.bottom <= @bottom and @top <= outer.top
 }
 
+pub fn Rect.touches(self, other: Rect) -> Bool {
+  @left <= other.right and other.left <= @right and @bottom <= other.top and other.bottom <= @top
+}
+
 // Returns the part that both have, which may be only an edge.
 pub fn Rect.overlap(self, other: Rect) -> Rect? {
   part = Rect {

@@ -15,6 +15,14 @@ fn Outcome.doubt(self) -> Doubt? {
   if self is :uncertain(doubt) { doubt } else { none }
 }
 
+fn Outcome.points(self) -> [Point] {
+  if self is :counted(points) { points } else { [] }
+}
+
+spec fn Outcome.has(self, point: Point) -> Bool {
+  self is :counted(points) and any own in points { identical(own, point) }
+}
+
 fn Outcome.is_blind_spot(self) -> Bool { self is :uncertain(doubt) and doubt.is_blind_spot() }
 
 // Neighboring boxes that are uncertain for the same reason, cut off at the window's edge.
@@ -28,7 +36,7 @@ pub fn search(function: Formula, window: Rect) -> Findings {
   var points = List<Point>()
   for outcome in outcomes {
     if outcome is :counted(found) {
-      points.append(found.filter(point => point.box.overlap(window) is not none))
+      points.append(found.filter(point => point.box.touches(window)))
     }
   }
 
@@ -64,6 +72,9 @@ fn search_box(target: Target, grid: Grid, box: Rect) -> Outcome {
 // Close to a zero of high order, the hue may be lost over a patch that spans several boxes. Returns
 // the block that takes in such a patch, unless it's too wide to be called a point.
 fn blind_spot_at(grid: Grid, outcomes: [Outcome], at: Int) -> Block? {
+  proved require 0 <= at < grid.size()
+  claim if result is some(block) { grid.has_block(block) }
+
   if not outcomes[at].is_blind_spot() { return none }
   var block = grid.block_at(at)
   while max(block.right - block.left, block.top - block.bottom) <= widest_blind_spot {
@@ -81,16 +92,101 @@ fn blind_spot_at(grid: Grid, outcomes: [Outcome], at: Int) -> Block? {
 
 // Searches a block as one large box. If that works, each of its boxes gets the points that it has.
 fn go_around(target: Target, grid: Grid, block: Block, edit outcomes: [Outcome]) {
+  proved require grid.has_block(block) and outcomes.size == grid.size()
   claim every at, earlier in old outcomes {
     if earlier is :uncertain(:jump) { outcomes[at] is :uncertain(:jump) }
+  }
+
+  // If it changes anything, every point in the block has gone to a box.
+  claim identical(outcomes, old outcomes)
+    or every point in search_box(target, grid, grid.rect(block)).points() {
+      any outcome in outcomes { outcome.has(point) }
+    }
+
+  // No point that had been found is lost, though it may now be counted with others.
+  claim every earlier in old outcomes {
+    every point in earlier.points() {
+      any outcome in outcomes { is_among(point, outcome.points()) }
+    }
   }
 
   indexes = grid.indexes(block)
   if indexes.any(at => outcomes[at].doubt() is some(doubt) and not doubt.is_blind_spot()) { return }
   :counted(points) = search_box(target, grid, grid.rect(block)) else return
-  for at in indexes {
-    outcomes[at] = :counted(points.filter(point => grid.box(at).has(point.place)))
+
+  // The walk around the block can miss points that wind opposite ways.
+  if indexes.all(at => outcomes[at].points().all(point => is_among(point, points))) {
+    share(grid, block, points, edit outcomes)
+    prove every at, earlier in old outcomes {
+      every point in earlier.points() {
+        if grid.is_in_block(block, at) {
+          is_among(point, points)
+        } else {
+          is_among(point, outcomes[at].points())
+        }
+      }
+    }
+
+    prove every point: Point {
+      if is_among(point, points) {
+        any outcome in outcomes { is_among(point, outcome.points()) }
+      }
+    }
   }
+}
+
+// Two searches put different boxes around the same point, but those have to touch.
+fn is_among(point: Point, others: [Point]) -> Bool {
+  others.any(other => other.box.touches(point.box))
+}
+
+fn share(grid: Grid, block: Block, points: [Point], edit outcomes: [Outcome]) {
+  proved require grid.has_block(block) and outcomes.size == grid.size()
+  proved require every point in points { grid.rect(block).has(point.place) }
+  claim every point in points {
+    any outcome in outcomes { outcome.has(point) }
+  }
+
+  claim every at, outcome in outcomes {
+    if grid.is_in_block(block, at) {
+      outcome is :counted(own) and identical(own, placed_in(grid.box(at), points))
+    } else {
+      identical(outcome, (old outcomes)[at])
+    }
+  }
+
+  indexes = grid.indexes(block)
+  for done, at in indexes {
+    invariant every index in indexes[..done] {
+      outcomes[index] is :counted(own) and identical(own, placed_in(grid.box(index), points))
+    }
+
+    outcomes[at] = :counted(placed_in(grid.box(at), points))
+  }
+
+  prove every point in points {
+    any at in 0..grid.size() {
+      grid.is_in_block(block, at) and grid.box(at).has(point.place)
+    }
+  } by {
+    grid.some_box_has(block, point.place)
+  }
+
+  prove every point in points {
+    every at in 0..grid.size() {
+      if grid.is_in_block(block, at) and grid.box(at).has(point.place) { outcomes[at].has(point) }
+    }
+  }
+}
+
+fn placed_in(box: Rect, points: [Point]) -> List<Point> {
+  claim every point in points {
+    if box.has(point.place) {
+      any own in result { identical(own, point) }
+    }
+  }
+
+  points.filter(point => box.has(point.place))
 }
 
 // Joins uncertain boxes into rectangles, so that a cut along an axis takes one line of the list.
@@ -110,6 +206,9 @@ fn uncertain_areas(grid: Grid, outcomes: [Outcome]) -> List<Area> {
 
 // Grows a block from one box, to the right and then upward, over boxes with the same doubt.
 fn largest_block(grid: Grid, doubts: [Doubt?], at: Int) -> Block {
+  proved require 0 <= at < grid.size()
+  claim grid.has_block(result)
+
   var block = grid.block_at(at)
   while block.right < grid.columns and doubts[grid.index(block.right, block.bottom)] == doubts[at] {
     block.right += 1

@@ -83,6 +83,16 @@ test "a point is kept even if the simplest number near it is on a line of the gr
   expect found("(z - ({z.re} + {z.im}i))^200", window).is_exactly([(z, 200)], 0.05)
 }
 
+test "a point between two blind spots is kept, though the walk around both counts nothing" {
+  // Measured in boxes from a corner, the zeros at 1 and 3 are on lines of the grid.
+  corner = Grid(square).box(5000)
+  (x, y) = ("32(re(z) - ({corner.left}))", "32(im(z) - ({corner.bottom}))")
+  findings = found("({x} - 1)({x} - 1.5)({x} - 3)({x} - 3.5) + i({y} - 0.6 - 0.3*{x})")
+  between = Complex(corner.left + 1.5 / 32, corner.bottom + 1.05 / 32)
+  expect findings.points.any(point => (point.place - between).abs() < 1e-7)
+  expect findings.uncertain.sum(area => area.boxes) == 4
+}
+
 test "a wide blind spot stays uncertain, and so does one that a jump crosses" {
   findings = found(each("z^400", "z^200 sqrt(z)", "exp(1/z^2)"))
   expect findings.points.is_empty()
