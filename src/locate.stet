@@ -74,14 +74,20 @@ pub fn points_in(target: Target, box: Rect, finest: F64) -> List<Point> {
     }
   }
 
+  // A jump that any of its walks meets, however small the box has become, is the whole box's doubt.
+  claim if Search.turns_around failed :jump { fails :jump }
+  claim never uses winding.turns_around except [Search.turns_around, Search.has_hazard]
+
   var search = Search { target, finest }
   search.narrow(search.count(box))
 }
 
 fn Search.count(self, box: Rect) -> Counted {
-  turns = winding.turns_around(@target.function, box)
+  turns = @turns_around(box)
   Counted { box, turns, is_empty: turns == 0 and not @has_hazard(box) }
 }
+
+fn Search.turns_around(self, box: Rect) -> Int { winding.turns_around(@target.function, box) }
 
 fn Search.has_hazard(self, box: Rect) -> Bool {
   for hazard in @target.hazards {
@@ -103,6 +109,8 @@ fn Search.narrow(edit self, counted: Counted) -> List<Point> {
       point.box.is_within(counted.box) and point.is_counted_from(@target.function)
     }
   }
+
+  claim if Search.turns_around failed :jump { fails :jump }
 
   if counted.is_empty { return [] }
   if counted.box.longer_side() <= @finest { return @settle(counted) }

@@ -65,6 +65,8 @@ spec fn is_crossed_by_jump(function: Formula, box: Rect) -> Bool {
 }
 
 fn search_box(target: Target, grid: Grid, box: Rect) -> Outcome {
+  claim if locate.Search.turns_around failed :jump { result is :uncertain(:jump) }
+
   finest = grid.window.longer_side() * 1e-10
   :counted(locate.points_in(target, box, finest) catch doubt { return :uncertain(doubt) })
 }
@@ -97,14 +99,21 @@ fn go_around(target: Target, grid: Grid, block: Block, edit outcomes: [Outcome])
     if earlier is :uncertain(:jump) { outcomes[at] is :uncertain(:jump) }
   }
 
+  // A jump that it meets could be in any of the block's boxes.
+  claim if search_box returned :uncertain(:jump) {
+    every at, outcome in outcomes {
+      if grid.is_in_block(block, at) { outcome is :uncertain(:jump) }
+    }
+  }
+
   // If it changes anything, every point in the block has gone to a box.
   claim identical(outcomes, old outcomes)
     or every point in search_box(target, grid, grid.rect(block)).points() {
       any outcome in outcomes { outcome.has(point) }
     }
 
-  // No point that had been found is lost, though it may now be counted with others.
-  claim every earlier in old outcomes {
+  // Only a jump takes away a point that had been found, though it may now be counted with others.
+  claim search_box returned :uncertain(:jump) or every earlier in old outcomes {
     every point in earlier.points() {
       any outcome in outcomes { is_among(point, outcome.points()) }
     }
@@ -112,7 +121,12 @@ fn go_around(target: Target, grid: Grid, block: Block, edit outcomes: [Outcome])
 
   indexes = grid.indexes(block)
   if indexes.any(at => outcomes[at].doubt() is some(doubt) and not doubt.is_blind_spot()) { return }
-  :counted(points) = search_box(target, grid, grid.rect(block)) else return
+  whole = search_box(target, grid, grid.rect(block))
+  if whole is :uncertain(:jump) {
+    for at in indexes { outcomes[at] = :uncertain(:jump) }
+  }
+
+  :counted(points) = whole else return
 
   // The walk around the block can miss points that wind opposite ways.
   if indexes.all(at => outcomes[at].points().all(point => is_among(point, points))) {

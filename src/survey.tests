@@ -93,6 +93,18 @@ test "a point between two blind spots is kept, though the walk around both count
   expect findings.uncertain.sum(area => area.boxes) == 4
 }
 
+test "a jump that's only met on the way around a blind spot is reported" {
+  // Measured in boxes from a corner, two zeros are on lines of the grid. The third shares its box
+  // with a short cut whose ends wind opposite ways, which the box's own search misses.
+  corner = Grid(square).box(5000)
+  w = "32(z - ({corner.left} + {corner.bottom}i))"
+  cut = "sqrt((im({w}) - 2.2)(im({w}) - 2.3) + i(re({w}) - 1.75))"
+  findings = found("({w} - 1 - 0.5i)({w} - 2.5 - 2i)({w} - 1.2 - 2.8i){cut}")
+  on_cut = Complex(corner.left + 1.5 / 32, corner.bottom + 2.5 / 32)
+  expect findings.points.is_empty()
+  expect findings.uncertain is [area] and area.doubt == :jump and area.rect.has(on_cut)
+}
+
 test "a wide blind spot stays uncertain, and so does one that a jump crosses" {
   findings = found(each("z^400", "z^200 sqrt(z)", "exp(1/z^2)"))
   expect findings.points.is_empty()

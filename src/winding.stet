@@ -62,7 +62,12 @@ fn quarters_between(from: Sample, to: Sample) -> Int {
 type Walk { function: read Formula, blur: F64, strides: Int = 0 }
 
 // Counts counterclockwise, or fails with a Doubt.
-pub fn turns_around(function: Formula, box: Rect) -> Int { quarters_around(function, box) / 4 }
+pub fn turns_around(function: Formula, box: Rect) -> Int {
+  // A jump on any stretch of the walk is reported.
+  claim if Walk.along failed :jump { fails :jump }
+
+  quarters_around(function, box) / 4
+}
 
 fn quarters_around(function: Formula, box: Rect) -> Int {
   // The count is a whole number of turns, with nothing to round off.
@@ -80,6 +85,7 @@ fn quarters_around(function: Formula, box: Rect) -> Int {
 // Returns the quarter turns along a straight line, which it halves until each piece is smooth.
 fn Walk.along(edit self, from: Sample, to: Sample) -> Int {
   claim if succeeds { (from.quadrant() + result).floor_mod(4) == to.quadrant() }
+  claim if Walk.along failed :jump { fails :jump }
 
   if @strides >= most_strides { fail Doubt.crowded }
   @strides += 1
