@@ -145,16 +145,27 @@ pub proof fn Grid.some_box_has(self, block: Block, z: Complex) {
   }
 }
 
-// Nor does it make a block overlap a box that's outside it.
-pub proof fn Grid.no_other_box_has(self, block: Block, at: Int, z: Complex) {
+// A block has the whole of each of its boxes, and no part of any other.
+pub proof fn Grid.block_has_just_its_boxes(self, block: Block, at: Int, z: Complex) {
   require @has_block(block), 0 <= at < @size()
-  claim if @rect(block).has(z) and @box(at).has(z) { @is_in_block(block, at) }
+  claim if @box(at).has(z) { @rect(block).has(z) == @is_in_block(block, at) }
 
   own = @block_at(at)
+  @lines_are_in_order(block.left, own.left)
+  @lines_are_in_order(own.right, block.right)
+  @lines_are_in_order(block.bottom, own.bottom)
+  @lines_are_in_order(own.top, block.top)
   @lines_are_in_order(own.right, block.left)
   @lines_are_in_order(block.right, own.left)
   @lines_are_in_order(own.top, block.bottom)
   @lines_are_in_order(block.top, own.bottom)
+}
+
+pub proof fn Grid.boxes_are_apart(self, at: Int, other: Int, z: Complex) {
+  require 0 <= at < @size(), 0 <= other < @size()
+  claim if @box(at).has(z) and @box(other).has(z) { at == other }
+
+  @block_has_just_its_boxes(@block_at(other), at, z)
 }
 
 proof fn Grid.lines_are_in_order(self, first: Int, second: Int) {

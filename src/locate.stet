@@ -27,6 +27,8 @@ pub fn Point.order(self) -> Int {
 
 // Whether its turns are the ones that this function makes around its box.
 pub spec fn Point.is_counted_from(self, function: Formula) -> Bool {
+  opaque
+
   winding.turns_around(function, @box) returns turns and turns == @turns
 }
 

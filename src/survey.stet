@@ -1,5 +1,6 @@
 // Searches every box of a window, and gathers what it finds.
 import parallel
+import ./complex { Complex }
 import ./formula { Formula }
 import ./grid { Block, Grid }
 import ./locate { Point, Target }
@@ -30,24 +31,90 @@ pub data Area { rect: Rect, boxes: Int, doubt: Doubt }
 
 pub data Findings { points: List<Point>, uncertain: List<Area> }
 
+// Whether z is in an area that's uncertain for this reason.
+pub spec fn Findings.doubts(self, z: Complex, doubt: Doubt) -> Bool {
+  any area in @uncertain { area.doubt == doubt and area.rect.has(z) }
+}
+
 pub fn search(function: Formula, window: Rect) -> Findings {
-  grid = Grid(window)
-  outcomes = search_boxes(Target(function), grid)
-  var points = List<Point>()
-  for outcome in outcomes {
-    if outcome is :counted(found) {
-      points.append(found.filter(point => point.box.touches(window)))
+  // If the search of a box detects a jump, all that the window shows of that box is reported as
+  // uncertain, and no point is placed in it.
+  claim every at in 0..Grid(window).size() {
+    if search_box(Target(function), Grid(window), Grid(window).box(at)) returns :uncertain(:jump) {
+      (every z: Complex {
+        if Grid(window).box(at).has(z) and window.has(z) { result.doubts(z, :jump) }
+      }) and every point in result.points { not Grid(window).box(at).has(point.place) }
     }
   }
 
-  points.sort_by(point => (point.kind == :pole, point.place.re, point.place.im))
+  // Every box that ends up uncertain is reported, with its own reason.
+  claim every at, outcome in search_boxes(Target(function), Grid(window)) {
+    if outcome is :uncertain(doubt) {
+      any area in result.uncertain { area.doubt == doubt and area.covers(Grid(window), at) }
+    }
+  }
+
+  // Each point's turns are the ones that the function makes around it.
+  claim every point in result.points { point.is_counted_from(function) }
+
+  // No point is placed in an area that's uncertain, for whatever reason.
+  claim every point in result.points {
+    every area in result.uncertain { not area.rect.has(point.place) }
+  }
+
+  grid = Grid(window)
+  outcomes = search_boxes(Target(function), grid)
+  points = listed_points(window, outcomes)
+  prove every point in points {
+    every at, outcome in outcomes {
+      if outcome is :uncertain(_) { not grid.box(at).has(point.place) }
+    }
+  } by {
+    prove every other in 0..grid.size() {
+      if grid.box(at).has(point.place) and grid.box(other).has(point.place) { at == other }
+    } by {
+      grid.boxes_are_apart(at, other, point.place)
+    }
+  }
+
   Findings { points, uncertain: uncertain_areas(grid, outcomes) }
 }
 
+// Zeros come before poles, and then they go from left to right.
+fn listed_points(window: Rect, outcomes: [Outcome]) -> List<Point> {
+  // It has every point that may be in the window, once, and no others.
+  claim is_permutation(
+    result,
+    outcomes.flat_map(outcome => outcome.points()).filter(point => point.box.touches(window)),
+  )
+  claim every point in result {
+    any outcome in outcomes { outcome.has(point) }
+  }
+
+  var points =
+    outcomes.flat_map(outcome => outcome.points()).filter(point => point.box.touches(window))
+  points.sort_by(point => (point.kind == :pole, point.place.re, point.place.im))
+  points
+}
+
+// Whether there's an outcome for each box, whose points are the target's, and are placed in that
+// box.
+spec fn fits(target: Target, grid: Grid, outcomes: [Outcome]) -> Bool {
+  outcomes.size == grid.size() and every at, outcome in outcomes {
+    every point in outcome.points() {
+      grid.box(at).has(point.place) and point.is_counted_from(target.function)
+    }
+  }
+}
+
 fn search_boxes(target: Target, grid: Grid) -> List<Outcome> {
-  claim result.size == grid.size()
+  claim fits(target, grid, result)
   claim every at, outcome in result {
     if is_crossed_by_jump(target.function, grid.box(at)) { outcome is :uncertain(:jump) }
+  }
+
+  claim every at, outcome in result {
+    if search_box(target, grid, grid.box(at)) is :uncertain(:jump) { outcome is :uncertain(:jump) }
   }
 
   var outcomes = parallel.filled_by(grid.size(), at => search_box(target, grid, grid.box(at)))
@@ -94,7 +161,8 @@ fn blind_spot_at(grid: Grid, outcomes: [Outcome], at: Int) -> Block? {
 
 // Searches a block as one large box. If that works, each of its boxes gets the points that it has.
 fn go_around(target: Target, grid: Grid, block: Block, edit outcomes: [Outcome]) {
-  proved require grid.has_block(block) and outcomes.size == grid.size()
+  proved require grid.has_block(block) and fits(target, grid, outcomes)
+  claim fits(target, grid, outcomes)
   claim every at, earlier in old outcomes {
     if earlier is :uncertain(:jump) { outcomes[at] is :uncertain(:jump) }
   }
@@ -130,7 +198,14 @@ fn go_around(target: Target, grid: Grid, block: Block, edit outcomes: [Outcome])
 
   // The walk around the block can miss points that wind opposite ways.
   if indexes.all(at => outcomes[at].points().all(point => is_among(point, points))) {
+    prove every point in points { point.is_counted_from(target.function) }
     share(grid, block, points, edit outcomes)
+    prove every at, outcome in outcomes {
+      every point in outcome.points() { point.is_counted_from(target.function) }
+    } by {
+      cases grid.is_in_block(block, at)
+    }
+
     prove every at, earlier in old outcomes {
       every point in earlier.points() {
         if grid.is_in_block(block, at) {
@@ -205,23 +280,96 @@ fn placed_in(box: Rect, points: [Point]) -> List<Point> {
 
 // Joins uncertain boxes into rectangles, so that a cut along an axis takes one line of the list.
 fn uncertain_areas(grid: Grid, outcomes: [Outcome]) -> List<Area> {
+  proved require outcomes.size == grid.size()
+
+  // An area covers all that the window shows of each uncertain box, and gives its reason.
+  claim every at, outcome in outcomes {
+    if outcome is :uncertain(doubt) {
+      any area in result { area.doubt == doubt and area.covers(grid, at) }
+    }
+  }
+
+  // No area reaches into a box that doesn't share its doubt.
+  claim every area in result { area.is_justified(grid, outcomes) }
+
   var unlisted: List<Doubt?> = outcomes.map(outcome => outcome.doubt())
   var areas = List<Area>()
   for at in 0..grid.size() {
+    invariant every index, outcome in outcomes {
+      if unlisted[index] is some(doubt) { index >= at and outcome.doubt() == doubt }
+    }
+
+    invariant every index, outcome in outcomes {
+      if outcome is :uncertain(doubt) and unlisted[index] is none {
+        any area in areas { area.doubt == doubt and area.covers(grid, index) }
+      }
+    }
+
+    invariant every area in areas { area.is_justified(grid, outcomes) }
+
     doubt = unlisted[at] else continue
     block = largest_block(grid, unlisted, at)
-    for index in grid.indexes(block) { unlisted[index] = none }
+    strike_out(grid, block, edit unlisted)
     rect = grid.rect(block).overlap(grid.window) else panic("every box touches the window")
-    areas.push(Area { rect, boxes: grid.indexes(block).size, doubt })
+    area = Area { rect, boxes: grid.indexes(block).size, doubt }
+    prove every index in 0..grid.size() {
+      if grid.is_in_block(block, index) {
+        area.covers(grid, index)
+      } else {
+        area.avoids(grid, index)
+      }
+    } by {
+      area.matches_block(grid, block, index)
+    }
+
+    areas.push(area)
   }
 
   areas
 }
 
+fn strike_out(grid: Grid, block: Block, edit doubts: [Doubt?]) {
+  proved require grid.has_block(block) and doubts.size == grid.size()
+  claim every at, doubt in doubts {
+    if grid.is_in_block(block, at) { doubt is none } else { doubt == (old doubts)[at] }
+  }
+
+  for at in grid.indexes(block) { doubts[at] = none }
+}
+
+spec fn Area.covers(self, grid: Grid, at: Int) -> Bool {
+  0 <= at < grid.size() and every z: Complex {
+    if grid.box(at).has(z) and grid.window.has(z) { @rect.has(z) }
+  }
+}
+
+spec fn Area.avoids(self, grid: Grid, at: Int) -> Bool {
+  0 <= at < grid.size() and every z: Complex { not (grid.box(at).has(z) and @rect.has(z)) }
+}
+
+spec fn Area.is_justified(self, grid: Grid, outcomes: [Outcome]) -> Bool {
+  every at, outcome in outcomes { outcome.doubt() == @doubt or @avoids(grid, at) }
+}
+
+proof fn Area.matches_block(self, grid: Grid, block: Block, at: Int) {
+  require grid.has_block(block), 0 <= at < grid.size()
+  require grid.rect(block).overlap(grid.window) is some(rect) and identical(rect, @rect)
+  claim if grid.is_in_block(block, at) { @covers(grid, at) } else { @avoids(grid, at) }
+
+  prove every z: Complex {
+    if grid.box(at).has(z) { grid.rect(block).has(z) == grid.is_in_block(block, at) }
+  } by {
+    grid.block_has_just_its_boxes(block, at, z)
+  }
+}
+
 // Grows a block from one box, to the right and then upward, over boxes with the same doubt.
 fn largest_block(grid: Grid, doubts: [Doubt?], at: Int) -> Block {
-  proved require 0 <= at < grid.size()
-  claim grid.has_block(result)
+  proved require 0 <= at < grid.size() and doubts.size == grid.size()
+  claim grid.has_block(result) and grid.is_in_block(result, at)
+  claim every index, doubt in doubts {
+    if grid.is_in_block(result, index) { doubt == doubts[at] }
+  }
 
   var block = grid.block_at(at)
   while block.right < grid.columns and doubts[grid.index(block.right, block.bottom)] == doubts[at] {

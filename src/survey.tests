@@ -151,3 +151,27 @@ test "a slanted cut is uncertain all along, and no point is in an uncertain area
     expect not findings.uncertain.any(area => area.rect.has(point.place))
   }
 }
+
+type Finding = nothing | jump | undefined
+
+test "each uncertain box is in just one area, which counts it" (boxes: [Finding; 20]) {
+  window = Rect { left: 0, right: 4.5, bottom: 0, top: 3.5 }
+  grid = Grid { window, side: 1, columns: 5, rows: 4 }
+  outcomes: List<Outcome> = boxes.map(box => match box {
+    :nothing => :counted([])
+    :jump => :uncertain(:jump)
+    :undefined => :uncertain(:undefined)
+  })
+
+  areas = uncertain_areas(grid, outcomes)
+  centers = List.filled_by(20, at => grid.box(at).center())
+  for at, center in centers {
+    doubts = areas.filter(area => area.rect.has(center)).map(area => area.doubt)
+    expect doubts.size <= 1 and doubts.first() == outcomes[at].doubt()
+  }
+
+  for area in areas {
+    expect area.boxes == centers.count(center => area.rect.has(center))
+    expect area.rect.is_within(window)
+  }
+}
