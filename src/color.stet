@@ -7,14 +7,20 @@ pub data Color { red: u8, green: u8, blue: u8 }
 pub const undefined = Color { red: 128, green: 128, blue: 128 }
 pub const black = Color { red: 0, green: 0, blue: 0 }
 pub const white = Color { red: 255, green: 255, blue: 255 }
+const darker_gray = Color { red: 127, green: 127, blue: 127 }
 
 // Lays `other` over it, where `cover` goes from 0 for none to 1 for all.
 pub fn Color.mix(self, other: Color, cover: F64) -> Color {
-  Color {
+  claim if result == undefined { self == undefined }
+
+  mixed = Color {
     red: mix_channel(@red, other.red, cover),
     green: mix_channel(@green, other.green, cover),
     blue: mix_channel(@blue, other.blue, cover),
   }
+
+  // Half black and half white would pass for an undefined value.
+  if mixed == undefined and self != undefined { darker_gray } else { mixed }
 }
 
 fn mix_channel(from: u8, to: u8, share: F64) -> u8 {

@@ -82,6 +82,15 @@ fn main() -> u8 {
     last cli.read<Options> returned given and path == given.out.path()
   }
 
+  // With its stripes and markers on, the picture is still gray only where there's no value.
+  claim before Picture.ppm(shown) {
+    last parser.parse returned parsed and shown.is_gray_only_where_undefined(parsed)
+  }
+
+  claim before svg.page(_, shown) {
+    last parser.parse returned parsed and shown.is_gray_only_where_undefined(parsed)
+  }
+
   options = read_options() catch e { return cli.report(e) }
   formula = options.formula.text()
   function = parser.parse(formula) catch e { return report_mistake(formula, e) }

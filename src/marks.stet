@@ -67,6 +67,11 @@ pub fn markers(view: View, points: [Point]) -> List<Marker> {
 pub const diamond_reach = 1.25
 
 pub fn draw_markers(edit picture: Picture, points: [Point]) {
+  // A marker may cover an undefined pixel, but makes no other look like one.
+  claim every at, pixel in picture.pixels {
+    if pixel == color.undefined { (old picture.pixels)[at] == color.undefined }
+  }
+
   for marker in markers(picture.view, points) { draw(edit picture, marker) }
 }
 

@@ -59,3 +59,12 @@ test "undefined values put no stripes on their neighbors" {
   hatch(edit marked, [Area { rect: square, boxes: 1, doubt: :undefined }])
   expect marked == blank(8)
 }
+
+test "a marker's edge is never the undefined gray, wherever in a pixel it stands" {
+  kind = each(Kind.all)
+  for step in 0..200 {
+    var marked = blank(20)
+    draw(edit marked, Marker { x: 10 + F64(step) / 200, y: 10, radius: 7, kind, label: "1" })
+    expect not marked.pixels.has(color.undefined)
+  }
+}

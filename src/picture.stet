@@ -36,6 +36,15 @@ pub fn View.position(self, z: Complex) -> (F64, F64) {
 
 pub data Picture { view: View, pixels: List<Color> } where pixels.size == view.width * view.height
 
+// Whether every pixel in the undefined gray is at a place where the function has no value.
+pub spec fn Picture.is_gray_only_where_undefined(self, function: Formula) -> Bool {
+  every at, pixel in @pixels {
+    if pixel == color.undefined {
+      function.value_at(@view.pixel_center(at % @view.width, at / @view.width)) is none
+    }
+  }
+}
+
 pub fn paint(function: Formula, view: View, bands: Bands) -> Picture {
   // A pixel depends on the value at its own center, and on nothing else.
   claim every at, pixel in result.pixels {
