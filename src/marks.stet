@@ -46,21 +46,43 @@ pub data Marker { x: F64, y: F64, radius: F64, kind: Kind, label: Text }
 pub fn markers(view: View, points: [Point]) -> List<Marker> {
   claim result.size == points.size
   claim every at, marker in result { marker.kind == points[at].kind }
+  claim every at, marker in result {
+    identical((marker.x, marker.y), view.position(points[at].place))
+  }
 
-  full_radius = max(F64(max(view.width, view.height)) / 72, 7)
+  // A label is its own point's order, and is only left out if another point is close by.
+  claim every at, marker in result {
+    marker.label == "{points[at].order()}"
+      or (marker.label.is_empty() and is_crowded(view, points, at))
+  }
+
+  full_radius = full_radius_in(view)
   centers = points.map(point => view.position(point.place))
   List.filled_by(points.size, at => {
     (x, y) = centers[at]
     var radius = full_radius
-    for other, (other_x, other_y) in centers {
-      if other != at {
-        radius = min(radius, Complex(x - other_x, y - other_y).abs() / 2)
-      }
+    for other, center in centers {
+      invariant radius >= 0.6 * full_radius or is_crowded(view, points, at)
+
+      if other != at { radius = min(radius, distance(centers[at], center) / 2) }
     }
 
     label = if radius >= 0.6 * full_radius { "{points[at].order()}" } else { "" }
     Marker { x, y, radius: max(radius, full_radius / 4), kind: points[at].kind, label }
   })
+}
+
+fn full_radius_in(view: View) -> F64 { max(F64(max(view.width, view.height)) / 72, 7) }
+
+fn distance(from: (F64, F64), to: (F64, F64)) -> F64 { Complex(from.0 - to.0, from.1 - to.1).abs() }
+
+// Whether another point leaves too little room for a marker that a label fits in.
+spec fn is_crowded(view: View, points: [Point], at: Int) -> Bool {
+  0 <= at < points.size and any other, point in points {
+    other != at
+      and not (distance(view.position(points[at].place), view.position(point.place)) / 2
+        >= 0.6 * full_radius_in(view))
+  }
 }
 
 // How far a diamond's corners reach, in radii, for it to look as large as a disc.

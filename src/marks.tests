@@ -68,3 +68,31 @@ test "a marker's edge is never the undefined gray, wherever in a pixel it stands
     expect not marked.pixels.has(color.undefined)
   }
 }
+
+test "every digit of an order is drawn as itself" {
+  var rows: List<Text> = List.filled(5, "")
+  for label in ["01", "23", "45", "67", "89"] {
+    var marked = blank(20)
+    draw(edit marked, Marker { x: 10.5, y: 10.5, radius: 7, kind: :zero, label })
+    for y, row in marked.around(10, 10) { rows[y] += "{row} " }
+  }
+
+  expect rows == [
+    "###..#. ###.### #.#.### ###.### ###.### ",
+    "#.#.##. ..#...# #.#.#.. #.....# #.#.#.# ",
+    "#.#..#. ###.### ###.### ###...# ###.### ",
+    "#.#..#. #.....# ..#...# #.#...# #.#...# ",
+    "###.### ###.### ..#.### ###...# ###.### ",
+  ]
+}
+
+test "a marker is centered on its point, and leaves the undefined pixels around it gray" {
+  view = View(Rect { left: -1, right: 3, bottom: -0.5, top: 1.5 }, 80)
+  var marked = Picture { view, pixels: List.filled(80 * 40, color.undefined) }
+  draw_markers(edit marked, points_of(each("z - 1.5 - i", "1/(z - 1.5 - i)")))
+  for at, pixel in marked.pixels {
+    away = (F64(at % 80) - 49.5).hypot(F64(at / 80) - 9.5)
+    if away < 5 { expect pixel != color.undefined }
+    if away > 9.5 { expect pixel == color.undefined }
+  }
+}
