@@ -91,6 +91,25 @@ fn main() -> u8 {
     last parser.parse returned parsed and shown.is_gray_only_where_undefined(parsed)
   }
 
+  // The markers, the stripes and the list all come from one search of the painted window.
+  claim survey.search.calls.size <= 1
+  claim before io.save { marks.markers called and marks.hatch called }
+  claim before marks.markers(view, points) {
+    last survey.search(_, searched) returned found
+      and identical(view.window, searched)
+      and identical(points, found.points)
+  }
+
+  claim before marks.hatch(shown, areas) {
+    last survey.search(_, searched) returned found
+      and identical(shown.view.window, searched)
+      and identical(areas, found.uncertain)
+  }
+
+  claim before listing.text(listed) {
+    last survey.search returned found and identical(listed, found)
+  }
+
   options = read_options() catch e { return cli.report(e) }
   formula = options.formula.text()
   function = parser.parse(formula) catch e { return report_mistake(formula, e) }

@@ -14,6 +14,8 @@ import zlib
 
 SVG = "{http://www.w3.org/2000/svg}"
 GRAY = bytes([128, 128, 128])
+BLACK = bytes([0, 0, 0])
+WHITE = bytes([255, 255, 255])
 
 
 def run(*arguments):
@@ -82,6 +84,17 @@ def the_picture_and_the_list_agree():
         assert (marker.get("class"), marker.find(f"{SVG}text").text) == (kind, str(order))
 
 
+def a_ppm_marks_each_listed_point_and_has_no_stray_gray():
+    points = run("tan(4z + i)", "-w", "-3", "5", "-1", "3", "-o", "a.ppm")
+    width, _, pixels = read_ppm("a.ppm")
+    pixels = [pixels[at : at + 3] for at in range(0, len(pixels), 3)]
+    assert len(points) == 20 and GRAY not in pixels
+    for kind, _, place, _ in points:
+        at = int((3 - place.imag) * 100) * width + int((place.real + 3) * 100)
+        fill, ink = (WHITE, BLACK) if kind == "zero" else (BLACK, WHITE)
+        assert [pixels[at - 6], pixels[at], pixels[at + 6]] == [fill, ink, fill], place
+
+
 def hundreds_of_points_are_each_within_their_bounds():
     points = run("tan(z)", "-w", "-300", "300", "-10", "10", "-o", "a.svg")
     points.sort(key=lambda point: point[2].real)
@@ -137,6 +150,7 @@ def the_deepest_formula_is_painted_and_a_deeper_one_is_refused():
 hue_is_the_direction()
 both_formats_have_the_same_pixels()
 the_picture_and_the_list_agree()
+a_ppm_marks_each_listed_point_and_has_no_stray_gray()
 hundreds_of_points_are_each_within_their_bounds()
 a_formula_may_start_with_a_minus()
 any_formula_with_a_minus_paints_as_it_does_in_parentheses()
