@@ -40,15 +40,38 @@ CommandLine is Env {
 // std/cli refuses -sin(z), which could be -s with a size joined to it. But no size starts with a
 // letter, so that's the formula, and the options are read again with a plain z in its place.
 fn read_options() -> Options {
+  // The second reading gets every name that was typed for -o, in its place, and no other.
+  claim before read_again(words) {
+    last typed_words returned typed
+      and words.size == typed.size
+      and every at in 0..typed.size { out_name_at(words, at) == out_name_at(typed, at) }
+  }
+
   cli.read<Options>("colorwheel") catch e {
     (:ambiguous, some(at)) = (e.reason, e.position) else fail e
-    var words = Env.args()
+    var words = typed_words()
+    if out_name_at(words, at) is not none { fail e }
     formula = replace(edit words[at], "z")
     if formula.bytes is not ['-', 's', 'a'..='z', ..] { fail e }
-    with Env = CommandLine { words } {
-      Options { ..cli.read<Options>("colorwheel"), formula: cli.AnyText("{formula}") }
-    }
+    Options { ..read_again(words), formula: cli.AnyText("{formula}") }
   }
+}
+
+// This has a name so that claims can tell it from a CommandLine's words.
+fn typed_words() -> List<Setting> { Env.args() }
+
+fn read_again(take words: List<Setting>) -> Options {
+  with Env = CommandLine { words } { cli.read<Options>("colorwheel") }
+}
+
+// The picture's name, if this word of a command line gives it.
+fn out_name_at(words: [Setting], at: Int) -> Str? {
+  if at > 0 and words[at - 1][..] is "-o" | "--out" { return words[at][..] }
+  words[at].strip_prefix("--out=")
+}
+
+fn is_typed_for_out(name: Str, words: [Setting]) -> Bool {
+  any at in 0..words.size { out_name_at(words, at) == name }
 }
 
 type Format = svg | ppm
@@ -79,7 +102,10 @@ fn main() -> u8 {
   // A run changes no file but the picture that --out names.
   claim never uses files except [io.save]
   claim before io.save(path) {
-    last cli.read<Options> returned given and path == given.out.path()
+    last cli.read<Options> returned given
+      and path == given.out.path()
+      and last typed_words returned typed
+      and is_typed_for_out(given.out.text(), typed)
   }
 
   // With its stripes and markers on, the picture is still gray only where there's no value.
@@ -111,6 +137,12 @@ fn main() -> u8 {
   }
 
   options = read_options() catch e { return cli.report(e) }
+
+  // The limits allow any file that the command line names, so this stands in for $--out.
+  if not is_typed_for_out(options.out.text(), typed_words()) {
+    panic("the picture's name is one that was typed for -o")
+  }
+
   formula = options.formula.text()
   function = parser.parse(formula) catch e { return report_mistake(formula, e) }
   (left, right, bottom, top) = options.window else (-2.0, 2.0, -2.0, 2.0)

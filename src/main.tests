@@ -1,5 +1,5 @@
 // These tests run the real main on a simulated machine.
-import server/scenarios { CommandResult, read_file, read_file_bytes, run_command }
+import server/scenarios { CommandResult, read_file, read_file_bytes, run_command, write_file }
 
 fn with_tool(scene: fn()) { scenarios.run(main, autostart: false, scene) }
 
@@ -136,6 +136,35 @@ test "beside any formula, -h gives help and a mistyped option is refused" with s
 
     expect run_command("{formula} -s40 -o a.ppm").stderr.contains("Put a space before")
     expect read_file_bytes("a.ppm") is none and read_file_bytes("b.ppm") is none
+  })
+}
+
+test "only the last name that's typed for -o is written" with scenarios {
+  formula = each("z", "-z", "-sin(z)")
+  (out, name) = each(
+    ("-o a.ppm", "a.ppm"),
+    ("--out a.ppm", "a.ppm"),
+    ("--out=-sin.ppm", "-sin.ppm"),
+    ("-o other.ppm --out=a.ppm", "a.ppm"),
+    ("--out=other.ppm -o a.ppm", "a.ppm"),
+  )
+
+  line = each("{formula} {out}", "{out} {formula}")
+  bystanders = ["z", "4", "other.ppm", formula]
+  with_tool(() => {
+    for file in bystanders { write_file(file, "mine") }
+    expect run_command("{line} -s 4 -w 1 2 0 0.01").exit_code == 0
+    expect read_file_bytes(name) is some(saved) and saved.starts_with("P6\n")
+    for file in bystanders { expect read_file(file) == "mine" }
+  })
+}
+
+test "a name for -o that looks like a formula isn't taken for one" with scenarios {
+  line = each("-o -sin.ppm z", "z --out -sin.ppm", "-sin(z) -o -sin.ppm", "-o -sin(z) -o a.ppm")
+  with_tool(() => {
+    expect run_command(line)
+      == refusal("--out: for a file whose name looks like an option, write ./NAME (see --help)")
+    for file in ["z", "-sin.ppm", "a.ppm"] { expect read_file_bytes(file) is none }
   })
 }
 
