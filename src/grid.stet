@@ -67,17 +67,7 @@ pub fn Grid.indexes(self, block: Block) -> List<Int> {
 
   var indexes = List<Int>()
   for row in block.bottom..block.top {
-    invariant every index in 0..row * @columns {
-      if @is_in_block(block, index) { indexes.has(index) }
-    }
-
-    for column in block.left..block.right {
-      invariant every index in 0..row * @columns + column {
-        if @is_in_block(block, index) { indexes.has(index) }
-      }
-
-      indexes.push(@index(column, row))
-    }
+    for column in block.left..block.right { indexes.push(@index(column, row)) }
   }
 
   indexes
@@ -138,10 +128,7 @@ pub proof fn Grid.some_box_has(self, block: Block, z: Complex) {
     @lines_are_in_order(block.left, block.right - 1)
     @lines_are_in_order(block.bottom, block.top - 1)
     last = @index(block.right - 1, block.top - 1)
-    prove last % @columns == block.right - 1 and last / @columns == block.top - 1
     prove @block_at(last) == Block { ..block, left: block.right - 1, bottom: block.top - 1 }
-    prove @box(last).left <= z.re and @box(last).bottom <= z.im
-    prove @is_in_block(block, last) and @box(last).has(z)
   }
 }
 

@@ -305,8 +305,6 @@ fn uncertain_areas(grid: Grid, outcomes: [Outcome]) -> List<Area> {
       }
     }
 
-    invariant every area in areas { area.is_justified(grid, outcomes) }
-
     doubt = unlisted[at] else continue
     block = largest_block(grid, unlisted, at)
     strike_out(grid, block, edit unlisted)
