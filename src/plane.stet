@@ -56,6 +56,16 @@ pub fn Rect.overlap(self, other: Rect) -> Rect? {
   if part.left <= part.right and part.bottom <= part.top { part } else { none }
 }
 
+// The search's claims are stated with these.
+test "a neighbor touches a rectangle, but has none of its points" {
+  unit = Rect { left: 0, right: 1, bottom: 0, top: 1 }
+  (x, y) = (F64(each(-2..=2)), F64(each(-2..=2)))
+  other = Rect { left: x, right: x + 1, bottom: y, top: y + 1 }
+  expect other.touches(unit) == (x.abs() <= 1 and y.abs() <= 1)
+  expect other.is_within(unit) == (other == unit)
+  expect other.has(each(complex.zero, Complex(0.999, 0.999))) == (other == unit)
+}
+
 // The point inside it that takes the fewest digits to write.
 pub fn Rect.simplest_point(self) -> Complex {
   claim if @has_area() { @has(result) }

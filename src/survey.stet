@@ -54,6 +54,14 @@ pub fn search(function: Formula, window: Rect) -> Findings {
     }
   }
 
+  // The points are all those that the boxes end up with and that may be in the window, once each.
+  claim is_permutation(
+    result.points,
+    search_boxes(Target(function), Grid(window))
+      .flat_map(outcome => outcome.points())
+      .filter(point => point.box.touches(window)),
+  )
+
   // Each point's turns are the ones that the function makes around it.
   claim every point in result.points { point.is_counted_from(function) }
 
@@ -82,7 +90,6 @@ pub fn search(function: Formula, window: Rect) -> Findings {
 
 // Zeros come before poles, and then they go from left to right.
 fn listed_points(window: Rect, outcomes: [Outcome]) -> List<Point> {
-  // It has every point that may be in the window, once, and no others.
   claim is_permutation(
     result,
     outcomes.flat_map(outcome => outcome.points()).filter(point => point.box.touches(window)),
@@ -171,6 +178,13 @@ fn go_around(target: Target, grid: Grid, block: Block, edit outcomes: [Outcome])
   claim if search_box returned :uncertain(:jump) {
     every at, outcome in outcomes {
       if grid.is_in_block(block, at) { outcome is :uncertain(:jump) }
+    }
+  }
+
+  // It only clears a blind spot, and only by counting a block that has it.
+  claim every at, earlier in old outcomes {
+    if earlier is :uncertain(doubt) and outcomes[at] is :counted(_) {
+      doubt.is_blind_spot() and grid.is_in_block(block, at) and search_box returned :counted(_)
     }
   }
 
