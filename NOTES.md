@@ -29,9 +29,11 @@ None.
 - A box with more than some 50 points, or whose hue turns thousands of times, is uncertain.
 - A box is uncertain if a divisor overflows there, even the cosine behind a `tan`.
 - Where rounding or overflow hides the hue around a point, it's still found if the patch is at most
-  four boxes wide.
+  four boxes wide. If the search of that block of boxes meets a jump, they're all uncertain. If it
+  would lose a point that one of them already has, the point stays and the patch is uncertain.
 - Boxes that are uncertain because of undefined values are listed but not striped, so that the
   pixels beside a gray patch keep their colors.
+- If `-o` is given more than once, only the last name is written.
 - A marker is drawn over whatever is under it, including the undefined pixel at a pole.
 - `1/e^iz` is unclear in two ways, and its message is the one about the exponent.
 - `0^0` is 1, and `arg(0)` is undefined. A value that underflows is painted as 0.

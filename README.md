@@ -52,26 +52,49 @@ or `e^i*z`. The rule doesn't cover a power that has a `z` in it, so `z^2i` is st
 - Stripes are uncertain boxes, which get no marker. The list says where they are and why. A box is
   1/128 of the window's longer side, so zoom in to find a point that's right beside a cut.
 - `within` is how far the true point may be from the listed one. Points that are closer together
-  than that may be counted as one, with their turns added up.
+  than that may be counted as one, with their turns added up. A zero and a pole of one order that
+  are too close for the arithmetic to separate cancel, and aren't listed.
 
 The search samples the function, so it has limits. It can miss a jump of under 0.1% of the value.
 With `conj`, `re`, `im`, `abs` or `arg`, it can also miss two zeros in one box that wind opposite
 ways.
 
 ## What's proved, and what isn't
-Proved:
-- A walk around a box counts a whole number of turns, and every point's order is the size of its
-  count, which is at least 1.
-- If the walk around one of the window's boxes detects a jump, that box ends up uncertain and holds
-  no points. Detecting the jump, and carrying the box into the list and the picture, are only tested.
-- Before markers and stripes, each pixel's color depends only on the value at its own center, and
-  it's the undefined gray exactly when there's no value there. Stripes neither add that gray nor
-  cover it. Deciding whether there's a value is only tested.
-- The only thing that a run does with files is to save to the name that it read for `-o`. Reading
-  that name from the command line is only tested.
+The proofs don't rule out a panic, and only reading a formula is proved to end.
 
-Checked on every search: the turns of a box's four quarters add up to its own, or else it's
-uncertain. Given that check, it's proved that the points found in a box add up to its turns.
+Proved, with where each proof stops:
+- **Orders.** A walk around a box counts a whole number of turns. Every point's order is the size of
+  the count around its own small box, which is at least 1, and its place is inside that box. That
+  the count is the true one is only tested.
+- **Jumps.** If a walk detects a jump in the function, around one of the window's boxes or while
+  narrowing it down, all that the window shows of that box is in an uncertain area of the search's
+  result, and no point is placed in it. No point is placed in any other uncertain area either.
+  Detecting a jump, and how many boxes an area counts, are only tested.
+- **Blind spots.** Where the hue can't be seen, a block of boxes is searched again as one. A jump
+  there makes them all uncertain. Otherwise either nothing changes, or each point that's found goes
+  to the box that has its place, and each earlier point's small box touches that of a point that
+  remains. This is proved for one block at a time, and choosing the blocks is only tested. The
+  result has every point that the boxes end up with, unless its small box is outside the window.
+- **Markers.** The markers, the stripes and the list are made from the same search. Each point gets
+  one marker, of its kind and at its place. The label is its order, and is only left out if another
+  point is close by. Turning a place into pixels, and drawing, are only tested.
+- **Gray.** Before markers and stripes, each pixel's color depends only on the value at its own
+  center, and it's the undefined gray exactly when there's no value there. Stripes neither add that
+  gray nor cover it, and a PPM's markers never add it. That a marker covers only the pixels near its
+  point is only tested, and so is deciding whether there's a value. An SVG's markers are shapes,
+  whose edges are up to the viewer.
+- **Formulas.** Reading one comes to an end, whatever the text is. What it's read as, and the limit
+  on nesting, are only tested.
+- **Files.** The only thing that a run does with files is to save to the name that it read for `-o`.
+  When the options are read a second time, as they are for `-sin(z)`, that reading gets the same
+  names for `-o` as were typed. That the last of several names wins is only tested.
 
-Only tested: reading formulas, the arithmetic, that the counts and places are the true ones, telling
-zeros from poles and from other singular points, the markers, the list and the file formats.
+Checked on every run:
+- The turns of a box's four quarters add up to its own, or else it's uncertain. Given that check,
+  it's proved that the points found in a box add up to its turns.
+- The picture's name is one that was typed for `-o` or `--out`, or else the run panics. It's proved
+  that nothing is saved without that check.
+
+Only tested, besides: the arithmetic, the colors of values, the listed digits and `within`, telling
+zeros from poles and from other singular points, that a leading minus means what it does in
+parentheses, the list's text and the file formats.
