@@ -39,30 +39,29 @@ CommandLine is Env {
 
 // std/cli refuses -sin(z), which could be -s with a size joined to it. But no size starts with a
 // letter, so that's the formula, and the options are read again with a plain z in its place.
-fn read_options() -> Options {
-  // The second reading gets every name that was typed for -o, in its place, and no other.
-  claim before read_again(words) {
-    last typed_words returned typed
-      and words.size == typed.size
+fn read_options(typed: [Setting]) -> Options {
+  // Each reading gets every name that was typed for -o, in its place, and no other.
+  claim before read_words(words) {
+    words.size == typed.size
       and every at in 0..typed.size { out_name_at(words, at) == out_name_at(typed, at) }
   }
 
-  cli.read<Options>("colorwheel") catch e {
+  read_words(typed) catch e {
     (:ambiguous, some(at)) = (e.reason, e.position) else fail e
-    var words = typed_words()
-    if out_name_at(words, at) is not none { fail e }
+    if out_name_at(typed, at) is not none { fail e }
+    var words = copy typed
     formula = replace(edit words[at], "z")
     if formula.bytes is not ['-', 's', 'a'..='z', ..] { fail e }
-    Options { ..read_again(words), formula: cli.AnyText("{formula}") }
+    Options { ..read_words(words), formula: cli.AnyText("{formula}") }
   }
+}
+
+fn read_words(take words: List<Setting>) -> Options {
+  with Env = CommandLine { words } { cli.read<Options>("colorwheel") }
 }
 
 // This has a name so that claims can tell it from a CommandLine's words.
 fn typed_words() -> List<Setting> { Env.args() }
-
-fn read_again(take words: List<Setting>) -> Options {
-  with Env = CommandLine { words } { cli.read<Options>("colorwheel") }
-}
 
 // The picture's name, if this word of a command line gives it.
 fn out_name_at(words: [Setting], at: Int) -> Str? {
@@ -136,10 +135,11 @@ fn main() -> u8 {
     last survey.search returned found and identical(listed, found)
   }
 
-  options = read_options() catch e { return cli.report(e) }
+  words = typed_words()
+  options = read_options(words) catch e { return cli.report(e) }
 
   // The limits allow any file that the command line names, so this stands in for $--out.
-  if not is_typed_for_out(options.out.text(), typed_words()) {
+  if not is_typed_for_out(options.out.text(), words) {
     panic("the picture's name is one that was typed for -o")
   }
 

@@ -84,6 +84,8 @@ test "a mistake is explained, and nothing is written" with scenarios {
     expect run_command("z -w 1 0 0 1 -o a.ppm")
       == refusal("--window: each minimum has to be below its maximum")
     expect run_command("z -o a.png") == refusal("--out: the name has to end in .svg or .ppm")
+    expect run_command("z -o ''") == refusal("--out: the path is empty (see --help)")
+    expect run_command("z '' a.ppm").exit_code == 2
     expect run_command("z -s 0 -o a.ppm").exit_code == 2
     expect run_command("z -s 8193 -o a.ppm").exit_code == 2
     expect read_file_bytes("a.ppm") is none
