@@ -71,3 +71,9 @@ test "a zero or a pole that doesn't wind has no order, and is in doubt" {
   expect search(each("abs(z)", "1/abs(z)", "z conj(z)")) fails :singular
   expect search("abs(z) + 1").is_empty()
 }
+
+test "a zero beside a stronger pole is still a zero" {
+  expect search("(z^3 - 1.5z^2 + 0.75z - 0.125)/(z - 0.5001)^6") is [zero, pole]
+    and zero.is_at(0.5, 0, :zero, 3, 1e-3)
+    and pole.is_at(0.5001, 0, :pole, -6)
+}
