@@ -77,3 +77,32 @@ test "a zero beside a stronger pole is still a zero" {
     and zero.is_at(0.5, 0, :zero, 3, 1e-3)
     and pole.is_at(0.5001, 0, :pole, -6)
 }
+
+// (z - 0.5)^order multiplied out, so that rounding hides it for some way around 0.5.
+fn blurred_zero(order: Int) -> Text {
+  var text = "0", coefficient = 1.0
+  for k in 0..=order {
+    text.add(" + ({coefficient})z^{order - k}")
+    coefficient *= -0.5 * F64(order - k) / F64(k + 1)
+  }
+
+  "({text})"
+}
+
+const near_half = Rect { left: 0.49, right: 0.52, bottom: -0.01, top: 0.02 }
+
+type Order = Int where 2 <= it <= 5
+
+// A mirror image has the same zeros and poles, and they wind the other way. The gaps go from
+// several of the smallest boxes down to part of one.
+test "a point has its own kind, however near a stronger one is" (order: Order, extra: Order) {
+  (sign, mirror) = (each(1, -1), each("", "conj"))
+  for step in 14..24 {
+    neighbor = "(z - {0.5 + F64(0.7).powi(step)})^{order + extra}"
+    function = parser.parse("{mirror}({blurred_zero(order)}/{neighbor})^{sign}")
+    points = points_in(Target(function), near_half, 1e-3) catch _ { continue }
+    for point in points {
+      expect (point.kind == :zero) == ((point.turns > 0) == mirror.is_empty())
+    }
+  }
+}
