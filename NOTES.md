@@ -17,8 +17,9 @@ None.
 
 ## Other rules
 - A formula may use `conj`, `re`, `im`, `abs` and `arg` as well as the usual functions. With those,
-  a zero can wind backward, as in `conj(z)`. So whether a point is a zero or a pole goes by the size
-  of the values near it, and its order is the size of its winding count.
+  a zero can wind backward, as in `conj(z)`. So whether a point is a zero or a pole then goes by the
+  size of the values near it, and it's uncertain if another point is too near to tell. Its order is
+  the size of its winding count.
 - Any box whose count can't be trusted is reported as uncertain, just as one that a jump crosses is,
   with its own reason, so that it doesn't look empty.
 - The command makes no sound, and writes no WAV.

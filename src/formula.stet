@@ -59,6 +59,17 @@ fn Formula.whole_number(self) -> i32? {
   i32.of(try number.re.to_int())
 }
 
+// Whether it's free of the functions that can turn the hue backward around a zero, or not at all.
+pub fn Formula.is_analytic(self) -> Bool {
+  match self {
+    :z | :constant(_) => true
+    :binary(_, left, right) => left.is_analytic() and right.is_analytic()
+    :whole_power(base, _) => base.is_analytic()
+    :call(:conj | :re | :im | :abs | :arg, _) => false
+    :call(_, argument) => argument.is_analytic()
+  }
+}
+
 // Returns none if any step is undefined or overflows, even if later steps would hide that, as they
 // would in exp(-1/z) at 0.
 pub fn Formula.value_at(self, z: Complex) -> Complex? {

@@ -145,13 +145,26 @@ fn Search.settle(self, counted: Counted) -> List<Point> {
   proved require counted.box.has_area()
 
   Counted { box, turns, .. } = counted
-  place = box.simplest_point()
-  match trend_toward(@target.function, box) {
-    :vanishes if turns != 0 => [Point { kind: :zero, box, place, turns }]
-    :blows_up if turns != 0 => [Point { kind: :pole, box, place, turns }]
-    :levels_off if turns == 0 => []  // The hazard came to nothing, as in sin(z)/z.
+  seeming: Kind = match trend_toward(@target.function, box) {
+    :vanishes if turns != 0 => :zero
+    :blows_up if turns != 0 => :pole
+    :levels_off if turns == 0 => return []  // The hazard came to nothing, as in sin(z)/z.
     else => fail Doubt.singular
   }
+
+  [Point { kind: @kind_in(counted, seeming), box, place: box.simplest_point(), turns }]
+}
+
+// The trend is seen from outside the box, so what a point seems to be may be a stronger neighbor's
+// doing.
+fn Search.kind_in(self, counted: Counted, seeming: Kind) -> Kind {
+  if @target.function.is_analytic() {
+    return if counted.turns > 0 { :zero } else { :pole }
+  }
+
+  seen = Rect.square_around(counted.box.center(), 2 * counted.box.diagonal())
+  if @turns_around(seen) != counted.turns { fail Doubt.crowded }
+  seeming
 }
 
 // The hue also winds around z exp(1/z) and z/abs(z), which neither vanish nor blow up. So look

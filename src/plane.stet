@@ -3,6 +3,15 @@ import ./complex { Complex }
 
 pub data Rect { left: F64, right: F64, bottom: F64, top: F64 }
 
+pub fn Rect.square_around(center: Complex, radius: F64) -> Rect {
+  Rect {
+    left: center.re - radius,
+    right: center.re + radius,
+    bottom: center.im - radius,
+    top: center.im + radius,
+  }
+}
+
 pub fn Rect.width(self) -> F64 { @right - @left }
 
 pub fn Rect.height(self) -> F64 { @top - @bottom }
