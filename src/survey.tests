@@ -175,3 +175,22 @@ test "each uncertain box is in just one area, which counts it" (boxes: [Finding;
     expect area.rect.is_within(window)
   }
 }
+
+test "a pole on its divisor's cut is found, and so is the zero beside it" {
+  // The function has no cut, since both square roots change sign together.
+  findings = found("sqrt(z)/sinh(sqrt(z)) + 1000", plane.window(-20, 20, -0.2, 0.2))
+  expect findings.is_exactly([(real(-pi * pi), -1), (real(-9.8893733), 1)], 1e-5)
+}
+
+test "two zeros in one box that wind opposite ways are both found" {
+  findings = found("re(z)^2 - 0.0001 + i im(z)", strip)
+  expect findings.uncertain.is_empty()
+  expect findings.points.map(point => (point.kind, point.place, point.turns))
+    == [(:zero, real(-0.01), -1), (:zero, real(0.01), 1)]
+}
+
+test "a zero or a pole that doesn't wind is uncertain, however it's written" {
+  findings = found(each("re(z)^2 + im(z)^2", "1/(re(z)^2 + im(z)^2)"), strip)
+  expect findings.points.is_empty()
+  expect findings.uncertain is [area] and area.boxes == 1 and area.rect.has(complex.zero)
+}
