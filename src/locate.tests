@@ -106,3 +106,31 @@ test "a point has its own kind, however near a stronger one is" (order: Order, e
     }
   }
 }
+
+data Spot { re: i8, im: i8 }
+
+fn Spot.place(self) -> Complex { Complex(F64(@re), F64(@im)) / 129 }
+
+// In each of these the two points' turns cancel, so the walk around the box counts nothing.
+test "two points that cancel are both found, however they're written" (first: Spot, second: Spot) {
+  (a, b) = (first.place(), second.place())
+  if a == b { return }
+  (to_a, to_b) = ("(z - ({a.re} + {a.im}i))", "(z - ({b.re} + {b.im}i))")
+  to_b_mirrored = "(re(z) - ({b.re}) - i(im(z) - ({b.im})))"
+  (text, at_a, at_b): (Text, Kind, Kind) = each(
+    ("{to_a}sqrt(z - 2)/({to_b}sqrt(z - 2))", :zero, :pole),
+    ("{to_a}{to_b_mirrored}", :zero, :zero),
+    ("1/({to_a}{to_b_mirrored})", :pole, :pole),
+  )
+
+  found = search(text)
+  expect found.size == 2
+  for (z, kind) in [(a, at_a), (b, at_b)] {
+    expect found.any(point => (point.place - z).abs() < 1e-8 and point.kind == kind)
+  }
+}
+
+test "a zero or a pole that doesn't wind is noticed, wherever it is" (spot: Spot) {
+  z = spot.place()
+  expect search("((re(z) - ({z.re}))^2 + 3(im(z) - ({z.im}))^2)^{each(1, -1)}") fails :singular
+}
