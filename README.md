@@ -56,8 +56,8 @@ or `e^i*z`. The rule doesn't cover a power that has a `z` in it, so `z^2i` is st
   are too close for the arithmetic to separate cancel, and aren't listed.
 
 The search samples the function, so it has limits. It can miss a jump of under 0.1% of the value.
-With `conj`, `re`, `im`, `abs` or `arg`, it can also miss two zeros in one box that wind opposite
-ways.
+With `conj`, `re`, `im`, `abs` or `arg`, it can also miss zeros whose turns cancel, if they lie in a
+dip that's too narrow to show from the corners of their box.
 
 ## What's proved, and what isn't
 The proofs don't rule out a panic, and only reading a formula is proved to end.

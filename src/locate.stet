@@ -54,7 +54,8 @@ pub fn Target.new(function: Formula) -> Target {
   Target { function, hazards: hazards.of(function) }
 }
 
-// A box that has been walked around. It's empty if neither the function nor a hazard winds.
+// A box that has been walked around. It's empty if the function doesn't wind and no hazard
+// vanishes.
 type Counted { box: Rect, turns: Int, is_empty: Bool } where not is_empty or turns == 0
 
 // What happens to the size of the values on the way in to a box.
@@ -92,13 +93,8 @@ fn Search.count(self, box: Rect) -> Counted {
 fn Search.turns_around(self, box: Rect) -> Int { winding.turns_around(@target.function, box) }
 
 fn Search.has_hazard(self, box: Rect) -> Bool {
-  for hazard in @target.hazards {
-    // A hazard may jump where the function doesn't, as sqrt(z) does in sin(sqrt(z))/sqrt(z).
-    turns = winding.turns_around(hazard, box) catch :jump { continue }
-    if turns != 0 { return true }
-  }
-
-  false
+  @target.hazards.any(hazard => hazards.vanishes_in(hazard, box))
+    or hazards.hides_zeros(@target.function, box)
 }
 
 fn Search.narrow(edit self, counted: Counted) -> List<Point> {

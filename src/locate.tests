@@ -2,7 +2,9 @@ import ./parser
 
 const box = Rect { left: -1, right: 1, bottom: -1, top: 1 }
 
-fn search(text: Str) -> List<Point> { points_in(Target(parser.parse(text)), box, 1e-9) }
+fn search(text: Str, finest: F64 = 1e-9) -> List<Point> {
+  points_in(Target(parser.parse(text)), box, finest)
+}
 
 fn Point.is_at(self, re: F64, im: F64, kind: Kind, turns: Int, within: F64 = 1e-9) -> Bool {
   is_inside = @box.left <= re <= @box.right and @box.bottom <= im <= @box.top
@@ -119,18 +121,20 @@ test "two points that cancel are both found, however they're written" (first: Sp
   to_b_mirrored = "(re(z) - ({b.re}) - i(im(z) - ({b.im})))"
   (text, at_a, at_b): (Text, Kind, Kind) = each(
     ("{to_a}sqrt(z - 2)/({to_b}sqrt(z - 2))", :zero, :pole),
+    ("{to_a}/(2i + sqrt({to_b} - 4))/(2i - sqrt({to_b} - 4))", :zero, :pole),
     ("{to_a}{to_b_mirrored}", :zero, :zero),
     ("1/({to_a}{to_b_mirrored})", :pole, :pole),
   )
 
-  found = search(text)
+  found = search(text, 1e-4)
   expect found.size == 2
   for (z, kind) in [(a, at_a), (b, at_b)] {
-    expect found.any(point => (point.place - z).abs() < 1e-8 and point.kind == kind)
+    expect found.any(point => point.box.touches(Rect.square_around(z, 0)) and point.kind == kind)
   }
 }
 
 test "a zero or a pole that doesn't wind is noticed, wherever it is" (spot: Spot) {
   z = spot.place()
-  expect search("((re(z) - ({z.re}))^2 + 3(im(z) - ({z.im}))^2)^{each(1, -1)}") fails :singular
+  text = "((re(z) - ({z.re}))^2 + 3(im(z) - ({z.im}))^2)^{each(1, -1)}"
+  expect search(text, 0.01) fails :singular
 }

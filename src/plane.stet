@@ -22,10 +22,18 @@ pub fn Rect.diagonal(self) -> F64 { @width().hypot(@height()) }
 
 pub fn Rect.center(self) -> Complex { Complex((@left + @right) / 2, (@bottom + @top) / 2) }
 
+// Counterclockwise, from the bottom left.
+pub fn Rect.corners(self) -> [Complex; 4] {
+  [Complex(@left, @bottom), Complex(@right, @bottom), Complex(@right, @top), Complex(@left, @top)]
+}
+
 // The size of its largest coordinate, which sets how finely floats can divide it.
 pub fn Rect.reach(self) -> F64 {
   max(max(@left.abs(), @right.abs()), max(@bottom.abs(), @top.abs()))
 }
+
+// A length that rounding could hide, anywhere in it.
+pub fn Rect.blur(self) -> F64 { @reach() * 4 * F64.epsilon() }
 
 // Cuts it in four, at this share of its width and of its height. Returns none if it's too small for
 // floats to cut there.

@@ -83,26 +83,56 @@ test "a point is kept even if the simplest number near it is on a line of the gr
   expect found("(z - ({z.re} + {z.im}i))^200", window).is_exactly([(z, 200)], 0.05)
 }
 
-test "a point between two blind spots is kept, though the walk around both counts nothing" {
+test "the points on and between two blind spots are found, though their turns cancel" {
   // Measured in boxes from a corner, the zeros at 1 and 3 are on lines of the grid.
   corner = Grid(square).box(5000)
   (x, y) = ("32(re(z) - ({corner.left}))", "32(im(z) - ({corner.bottom}))")
   findings = found("({x} - 1)({x} - 1.5)({x} - 3)({x} - 3.5) + i({y} - 0.6 - 0.3*{x})")
-  between = Complex(corner.left + 1.5 / 32, corner.bottom + 1.05 / 32)
-  expect findings.points.any(point => (point.place - between).abs() < 1e-7)
-  expect findings.uncertain.sum(area => area.boxes) == 4
+  expect findings.uncertain.is_empty() and findings.points.size == 4
+  for at, across in [1.0, 1.5, 3.0, 3.5] {
+    z = Complex(corner.left + across / 32, corner.bottom + (0.6 + 0.3 * across) / 32)
+    expect (findings.points[at].place - z).abs() < 1e-7 and findings.points[at].kind == :zero
+  }
+}
+
+test "a point is kept if the search around a blind spot misses it" {
+  grid = Grid(strip)
+  middle = grid.index(64, 1)
+  var outcomes = search_boxes(Target(parser.parse("z")), grid)
+  outcomes[middle - 1] = :uncertain(:rounding)
+  expect outcomes[middle].points().size == 1
+  earlier = copy outcomes
+
+  // A function with no zero stands in for a search that misses one.
+  block = grid.block_at(middle - 1).join(grid.block_at(middle))
+  go_around(Target(parser.parse("1")), grid, block, edit outcomes)
+  expect outcomes == earlier
 }
 
 test "a jump that's only met on the way around a blind spot is reported" {
+  grid = Grid(strip)
+  middle = grid.index(64, 1)
+  var outcomes = List.filled(grid.size(), Outcome.counted([]))
+  outcomes[middle - 1] = :uncertain(:rounding)
+  block = grid.block_at(middle - 1).join(grid.block_at(middle))
+  go_around(Target(parser.parse("sqrt(z - 0.001) sqrt(z + 0.001)")), grid, block, edit outcomes)
+  for at, outcome in outcomes {
+    expect (outcome.doubt() == :jump) == (middle - 1 <= at <= middle)
+  }
+}
+
+test "a short cut between two blind spots is reported" {
   // Measured in boxes from a corner, two zeros are on lines of the grid. The third shares its box
-  // with a short cut whose ends wind opposite ways, which the box's own search misses.
+  // with a short cut whose ends wind opposite ways.
   corner = Grid(square).box(5000)
   w = "32(z - ({corner.left} + {corner.bottom}i))"
   cut = "sqrt((im({w}) - 2.2)(im({w}) - 2.3) + i(re({w}) - 1.75))"
   findings = found("({w} - 1 - 0.5i)({w} - 2.5 - 2i)({w} - 1.2 - 2.8i){cut}")
   on_cut = Complex(corner.left + 1.5 / 32, corner.bottom + 2.5 / 32)
   expect findings.points.is_empty()
-  expect findings.uncertain is [area] and area.doubt == :jump and area.rect.has(on_cut)
+  expect findings.uncertain.map(area => (area.doubt, area.boxes))
+    == [(:rounding, 2), (:rounding, 2), (:jump, 1)]
+  expect findings.uncertain[2].rect.has(on_cut)
 }
 
 test "a wide blind spot stays uncertain, and so does one that a jump crosses" {
@@ -183,7 +213,7 @@ test "a pole on its divisor's cut is found, and so is the zero beside it" {
 }
 
 test "two zeros in one box that wind opposite ways are both found" {
-  findings = found("re(z)^2 - 0.0001 + i im(z)", strip)
+  findings = found("50(re(z)^2 - 0.0001) + i im(z)", strip)
   expect findings.uncertain.is_empty()
   expect findings.points.map(point => (point.kind, point.place, point.turns))
     == [(:zero, real(-0.01), -1), (:zero, real(0.01), 1)]

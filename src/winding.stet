@@ -73,7 +73,7 @@ fn quarters_around(function: Formula, box: Rect) -> Int {
   // The count is a whole number of turns, with nothing to round off.
   claim if succeeds { result % 4 == 0 }
 
-  blur = box.reach() * 4 * F64.epsilon()
+  blur = box.blur()
   var walk = Walk { function, blur }
   a = sample(function, Complex(box.left, box.bottom), blur)
   b = sample(function, Complex(box.right, box.bottom), blur)
