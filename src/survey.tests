@@ -224,3 +224,11 @@ test "a zero or a pole that doesn't wind is uncertain, however it's written" {
   expect findings.points.is_empty()
   expect findings.uncertain is [area] and area.boxes == 1 and area.rect.has(complex.zero)
 }
+
+test "a zero that's much steeper one way than the other has its order" {
+  expect found("re(z) + 10i im(z)", strip).is_exactly([(complex.zero, 1)])
+  findings = found("re(z)^2 - 0.0001 + i im(z)", strip)
+  expect findings.uncertain.is_empty()
+  expect findings.points.map(point => (point.kind, point.place, point.turns))
+    == [(:zero, real(-0.01), -1), (:zero, real(0.01), 1)]
+}
