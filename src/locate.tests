@@ -138,3 +138,28 @@ test "a zero or a pole that doesn't wind is noticed, wherever it is" (spot: Spot
   text = "((re(z) - ({z.re}))^2 + 3(im(z) - ({z.im}))^2)^{each(1, -1)}"
   expect search(text, 0.01) fails :singular
 }
+
+type Stretch = Int where 1 <= it <= 100
+
+// A linear function that's zero at a spot, and `stretch` times steeper one way than the other.
+fn stretched(spot: Spot, stretch: Stretch, angle: u8) -> Text {
+  z = spot.place()
+  turned = "(z - ({z.re} + {z.im}i))exp({angle}i)"
+  "(re({turned}) + {stretch}i im({turned}))"
+}
+
+test "a point is still a point when it's stretched" (spot: Spot, stretch: Stretch, angle: u8) {
+  (power, kind) = each((1, Kind.zero), (-1, Kind.pole))
+  expect search("{stretched(spot, stretch, angle)}^{power}", 0.01) is [point]
+    and point.is_at(spot.place().re, spot.place().im, kind, power, 0.01)
+}
+
+test "stretching doesn't make a point of what only winds" (
+  spot: Spot,
+  stretch: Stretch,
+  angle: u8,
+) {
+  (even, uneven) = (stretched(spot, 1, 0), stretched(spot, stretch, angle))
+  text = each("{even}/abs({uneven})", "{uneven}/abs({even})")
+  expect search(text, 0.01) fails :singular
+}
