@@ -4,7 +4,7 @@ import ./complex { Complex }
 import ./formula { Formula }
 import ./hazards
 import ./plane { Rect }
-import ./winding { Doubt }
+import ./winding { Doubt, Sample }
 
 pub type Kind = zero | pole
 
@@ -32,7 +32,9 @@ pub spec fn Point.is_counted_from(self, function: Formula) -> Bool {
   winding.turns_around(function, @box) returns turns and turns == @turns
 }
 
-const most_cuts = 1000  // Enough for some 50 points, in a box that's a few pixels wide.
+const most_cuts = 1000     // Enough for some 50 points, in a box that's a few pixels wide.
+const sides = 16           // How many directions a point is looked at from.
+const least_change = 0.25  // A size that changes by fewer halvings than this is level.
 
 // Where to try cutting a box. The later ones steer around a point that's on or near a cut.
 const cut_places = [
@@ -167,14 +169,29 @@ fn Search.kind_in(self, counted: Counted, seeming: Kind) -> Kind {
 // from all sides at how the size changes on the way in, from two diagonals away to one. At a
 // simple zero that's about one halving, and at least 0.7 wherever in the box the zero is.
 fn trend_toward(function: Formula, box: Rect) -> Trend {
-  halvings = List.filled_by(16, side => {
-    way = Complex.polar(box.diagonal(), (F64(side) + 0.3) * tau / 16)
-    near = winding.sample(function, box.center() + way, 0)
-    far = winding.sample(function, box.center() + way * 2, 0)
-    far.value.abs().log2() - near.value.abs().log2()
-  })
+  near = ring(function, box.center(), box.diagonal()).map(log_size)
+  far = ring(function, box.center(), 2 * box.diagonal()).map(log_size)
+  if falls(far, near) { return :vanishes }
+  if falls(far.map(size => -size), near.map(size => -size)) { return :blows_up }
+  is_level = every side in 0..sides { (far[side] - near[side]).abs() <= least_change }
+  if is_level { :levels_off } else { :mixed }
+}
 
-  if halvings.all(change => change > 0.25) { return :vanishes }
-  if halvings.all(change => change < -0.25) { return :blows_up }
-  if halvings.all(change => change.abs() <= 0.25) { :levels_off } else { :mixed }
+fn ring(function: Formula, center: Complex, radius: F64) -> List<Sample> {
+  List.filled_by(sides, side => {
+    winding.sample(function, center + Complex.polar(radius, (F64(side) + 0.3) * tau / sides), 0)
+  })
+}
+
+fn log_size(sample: Sample) -> F64 { sample.value.abs().log2() }
+
+// A stretched zero, as of re(z) + 10i im(z), lies in a valley, and the few sides that look along it
+// can show anything. So it's enough that most of them fall, and that the highest does.
+fn falls(far: [F64], near: [F64]) -> Bool {
+  var falling = 0
+  for side, size in near {
+    if far[side] - size > least_change { falling += 1 }
+  }
+
+  falling >= sides * 3 / 4 and far.any(high => near.all(size => high - size > least_change))
 }
