@@ -163,3 +163,9 @@ test "stretching doesn't make a point of what only winds" (
   text = each("{even}/abs({uneven})", "{uneven}/abs({even})")
   expect search(text, 0.01) fails :singular
 }
+
+test "a zero and a pole aren't dropped because their box can't be cut" {
+  // The branch point is on the box's edge.
+  root = "sqrt(z + 0.01i - 1)"
+  expect search("z/(i + {root})/(i - {root})") fails :singular
+}

@@ -232,3 +232,10 @@ test "a zero that's much steeper one way than the other has its order" {
   expect findings.points.map(point => (point.kind, point.place, point.turns))
     == [(:zero, real(-0.01), -1), (:zero, real(0.01), 1)]
 }
+
+test "a zero and a pole that can't be separated are uncertain" {
+  sixth_power = "z^6 - 6z^5 + 15z^4 - 20z^3 + 15z^2 - 6z + 1"
+  findings = found(each("(z - 1.001)^6/({sixth_power})", "(z - 1)^150/(z - 1.000001)^150"))
+  expect findings.points.is_empty()
+  expect findings.uncertain.any(area => area.rect.has(real(1)))
+}
