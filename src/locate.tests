@@ -169,3 +169,12 @@ test "a zero and a pole aren't dropped because their box can't be cut" {
   root = "sqrt(z + 0.01i - 1)"
   expect search("z/(i + {root})/(i - {root})") fails :singular
 }
+
+type Halvings = Int where 7 <= it <= 16
+
+test "a box only looks empty if its zero and pole coincide" (order: Order, halvings: Halvings) {
+  gap = each(F64(0.5).powi(halvings), 0.0)
+  function = parser.parse("exp(z) ({blurred_zero(order)}/(z - 0.5 - {gap}i)^{order})^{each(1, -1)}")
+  is_empty = points_in(Target(function), near_half, 1e-3).is_empty() catch _ { false }
+  expect is_empty == (gap == 0)
+}
