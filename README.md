@@ -52,8 +52,9 @@ or `e^i*z`. The rule doesn't cover a power that has a `z` in it, so `z^2i` is st
 - Stripes are uncertain boxes, which get no marker. The list says where they are and why. A box is
   1/128 of the window's longer side, so zoom in to find a point that's right beside a cut.
 - `within` is how far the true point may be from the listed one. Points that are closer together
-  than that may be counted as one, with their turns added up. A zero and a pole of one order that
-  are too close for the arithmetic to separate cancel, and aren't listed.
+  than that may be counted as one, with their turns added up. If a zero and a pole of one order
+  are too close to separate, their box is uncertain. They cancel unseen only if their effect is lost
+  in rounding, or if the formula has `conj`, `re`, `im`, `abs` or `arg`.
 
 The search samples the function, so it has limits. It can miss a jump of under 0.1% of the value.
 With `conj`, `re`, `im`, `abs` or `arg`, it can also miss zeros whose turns cancel, if they lie in a

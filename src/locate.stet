@@ -169,12 +169,14 @@ fn Search.kind_in(self, counted: Counted, seeming: Kind) -> Kind {
 // from all sides at how the size changes on the way in, from two diagonals away to one. At a
 // simple zero that's about one halving, and at least 0.7 wherever in the box the zero is.
 fn trend_toward(function: Formula, box: Rect) -> Trend {
-  near = ring(function, box.center(), box.diagonal()).map(log_size)
-  far = ring(function, box.center(), 2 * box.diagonal()).map(log_size)
+  inner = ring(function, box.center(), box.diagonal())
+  outer = ring(function, box.center(), 2 * box.diagonal())
+  (near, far) = (inner.map(log_size), outer.map(log_size))
   if falls(far, near) { return :vanishes }
   if falls(far.map(size => -size), near.map(size => -size)) { return :blows_up }
   is_level = every side in 0..sides { (far[side] - near[side]).abs() <= least_change }
-  if is_level { :levels_off } else { :mixed }
+  if not is_level or (function.is_analytic() and has_pole_terms(inner, outer)) { return :mixed }
+  :levels_off
 }
 
 fn ring(function: Formula, center: Complex, radius: F64) -> List<Sample> {
@@ -194,4 +196,23 @@ fn falls(far: [F64], near: [F64]) -> Bool {
   }
 
   falling >= sides * 3 / 4 and far.any(high => near.all(size => high - size > least_change))
+}
+
+// A zero and a pole that are too close to separate still leave a term such as 1/z in the function's
+// Laurent series. It at least doubles on the way in, and a removable singularity has none.
+fn has_pole_terms(inner: [Sample], outer: [Sample]) -> Bool {
+  noise = inner.sum(sample => sample.noise * sample.value.abs() / sides)
+  any power in 1..sides / 2 {
+    term_size(inner, power) > max(4 * noise, 1.5 * term_size(outer, power))
+  }
+}
+
+// The size on a ring of the term in z^-power.
+fn term_size(samples: [Sample], power: Int) -> F64 {
+  var mean = complex.zero
+  for side, sample in samples {
+    mean += sample.value * Complex.polar(1.0 / sides, F64(power * side) * tau / sides)
+  }
+
+  mean.abs()
 }
