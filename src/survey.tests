@@ -239,3 +239,9 @@ test "a zero and a pole that can't be separated are uncertain" {
   expect findings.points.is_empty()
   expect findings.uncertain.any(area => area.rect.has(real(1)))
 }
+
+test "the rounding in a constant makes no zeros" {
+  expect found("z^8 + sin(pi)").is_exactly([(complex.zero, 8)])
+  findings = found("(e^(i pi) + 1)z", strip)
+  expect findings.points.is_empty() and findings.uncertain is [area] and area.rect == strip
+}
