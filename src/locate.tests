@@ -178,3 +178,20 @@ test "a box only looks empty if its zero and pole coincide" (order: Order, halvi
   is_empty = points_in(Target(function), near_half, 1e-3).is_empty() catch _ { false }
   expect is_empty == (gap == 0)
 }
+
+type Whole = Int where 1 <= it <= 20
+
+test "adding a constant that's zero on a blackboard moves no point" (n: Whole) {
+  nothing = each(
+    "sin({n}pi)",
+    "e^(2pi i*{n}) - 1",
+    "sqrt({n})^2 - {n}",
+    "{n}000.1 - {n}000 - 0.1",
+    "gamma({n} + 1)/gamma({n}) - {n}",
+    "acos(-{n}/{n}) - pi",
+    "sqrt({n} - {n})",
+    "0^({n}/7)",
+  )
+
+  expect search("z^4 + ({nothing})", 1e-5) is [point] and point.is_at(0, 0, :zero, 4, 0.02)
+}
