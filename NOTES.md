@@ -27,6 +27,7 @@ None.
   outside can make the boxes along it uncertain.
 - A removable singularity, as in `sin(z)/z`, is neither marked nor uncertain.
 - An essential singularity is uncertain, and so is a zero that doesn't wind, as in `abs(z)`.
+- A constant's rounding counts too, so `(e^(i pi) + 1)z` is uncertain all over, as `z - z` is.
 - A box with more than some 50 points, or whose hue turns thousands of times, is uncertain.
 - A box is uncertain if a divisor overflows there, even the cosine behind a `tan`.
 - Where rounding or overflow hides the hue around a point, it's still found if the patch is at most

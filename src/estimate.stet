@@ -11,7 +11,7 @@ pub data Estimate { value: Complex, error: F64 }
 pub fn of(function: Formula, z: Complex, blur: F64) -> Estimate? {
   step = match function {
     :z => Estimate { value: z, error: blur }
-    :constant(value) => Estimate { value, error: 0 }
+    :constant(value, error) => Estimate { value, error }
     :binary(operator, left, right) =>
       operate(operator, try of(left, z, blur), try of(right, z, blur))
     :whole_power(base, exponent) => raise(try of(base, z, blur), exponent)
@@ -42,7 +42,7 @@ fn operate(operator: Operator, left: Estimate, right: Estimate) -> Estimate {
 fn raise(base: Estimate, exponent: i32) -> Estimate {
   size = base.value.abs()
   worst = if exponent < 0 { max(size - base.error, 0) } else { size + base.error }
-  error = F64(exponent).abs() * worst.powi(exponent) * (base.error / worst)
+  error = worst.powi(exponent) * (F64(exponent).abs() * base.error / worst)
   Estimate { value: base.value.whole_power(exponent), error }
 }
 

@@ -1,5 +1,6 @@
 // A function of z, as a tree, and its value at a point.
 import ./complex { Complex }
+import ./estimate
 
 pub type Operator = plus | minus | times | over | power
 
@@ -25,14 +26,16 @@ pub type Function =
 
 pub type Formula =
   | z
-  | constant(Complex)
+  | constant(Complex, error: F64)  // The error is what working it out may have cost.
   | binary(Operator, Formula, Formula)
   | whole_power(Formula, i32)
   | call(Function, Formula)
 
+pub fn number(value: Complex) -> Formula { :constant(value, 0) }
+
 // Joins two formulas, and works out the result now if neither depends on z.
 pub fn combine(operator: Operator, take left: Formula, take right: Formula) -> Formula {
-  is_constant = left is :constant(_) and right is :constant(_)
+  is_constant = left is :constant(_, _) and right is :constant(_, _)
   joined: Formula = if operator == :power and right.whole_number() is some(exponent) {
     :whole_power(left, exponent)
   } else {
@@ -44,25 +47,36 @@ pub fn combine(operator: Operator, take left: Formula, take right: Formula) -> F
 
 // Applies a function, and works out the result now if its argument doesn't depend on z.
 pub fn call(function: Function, take argument: Formula) -> Formula {
-  is_constant = argument is :constant(_)
+  is_constant = argument is :constant(_, _)
   applied: Formula = :call(function, argument)
   if is_constant { applied.as_constant() } else { applied }
 }
 
 fn Formula.as_constant(self) -> Formula {
-  :constant(@value_at(complex.zero) else Complex(F64.nan(), F64.nan()))
+  found = estimate.of(self, complex.zero, 0) else return number(Complex(F64.nan(), F64.nan()))
+  :constant(found.value, if @is_on_branch_point() { 0 } else { found.error })
+}
+
+// The slope is infinite there, but whoever types acos(-1) means just that point.
+fn Formula.is_on_branch_point(self) -> Bool {
+  match self {
+    :call(:sqrt, :constant(value, _)) | :binary(:power, :constant(value, _), _) =>
+      value == complex.zero
+    :call(:asin | :acos, :constant(value, _)) => value == complex.one or value == -complex.one
+    else => false
+  }
 }
 
 fn Formula.whole_number(self) -> i32? {
-  :constant(number) = self else return none
-  if number.im != 0 or number.re != number.re.round() { return none }
-  i32.of(try number.re.to_int())
+  :constant(value, _) = self else return none
+  if value.im != 0 or value.re != value.re.round() { return none }
+  i32.of(try value.re.to_int())
 }
 
 // Whether it's free of the functions that can turn the hue backward around a zero, or not at all.
 pub fn Formula.is_analytic(self) -> Bool {
   match self {
-    :z | :constant(_) => true
+    :z | :constant(_, _) => true
     :binary(_, left, right) => left.is_analytic() and right.is_analytic()
     :whole_power(base, _) => base.is_analytic()
     :call(:conj | :re | :im | :abs | :arg, _) => false
@@ -75,7 +89,7 @@ pub fn Formula.is_analytic(self) -> Bool {
 pub fn Formula.value_at(self, z: Complex) -> Complex? {
   value = match self {
     :z => z
-    :constant(number) => number
+    :constant(constant, _) => constant
     :binary(operator, left, right) => operator.apply(try left.value_at(z), try right.value_at(z))
     :whole_power(base, exponent) => (try base.value_at(z)).whole_power(exponent)
     :call(function, argument) => function.apply(try argument.value_at(z))

@@ -13,13 +13,13 @@ const most_parts = 32  // How many parts of a box are followed at once, on the w
 pub fn of(function: Formula) -> List<Formula> {
   var hazards = List<Formula>()
   collect(function, edit hazards)
-  hazards.retain(hazard => hazard is not :constant(_))
+  hazards.retain(hazard => hazard is not :constant(_, _))
   hazards
 }
 
 fn collect(function: Formula, edit hazards: List<Formula>) {
   match function {
-    :z | :constant(_) => {}
+    :z | :constant(_, _) => {}
     :binary(operator, left, right) => {
       if operator == :over { _ = hazards.push_unique(right) }
       if operator == :power { _ = hazards.push_unique(left) }
@@ -38,7 +38,7 @@ fn collect(function: Formula, edit hazards: List<Formula>) {
 }
 
 fn of_call(function: Function, argument: Formula) -> Formula? {
-  one: Formula = :constant(complex.one)
+  one = formula.number(complex.one)
   match function {
     :log | :sqrt | :arg => argument
     :abs | :conj => argument  // These can make a zero that doesn't wind, as in z conj(z).

@@ -80,7 +80,7 @@ fn parse_signed(edit input: Scanner) -> Formula {
 
   if input.eat_token("+") { return parse_signed(edit input) }
   if input.eat_token("-") {
-    return formula.combine(:minus, :constant(complex.zero), parse_signed(edit input))
+    return formula.combine(:minus, formula.number(complex.zero), parse_signed(edit input))
   }
 
   parse_power(edit input)
@@ -96,7 +96,7 @@ fn parse_power(edit input: Scanner) -> Formula {
   is_closed = input.text_since(start).trim_end().ends_with(")")
 
   // People read e^2z both ways. A power is a constant here exactly when it has no z in it.
-  if power is :constant(_) and not is_closed and is_factor_next(edit input) {
+  if power is :constant(_, _) and not is_closed and is_factor_next(edit input) {
     fail input.error("is this in the exponent or after it? Write a^(b c) or a^b*c")
   }
 
@@ -139,7 +139,7 @@ fn parse_number(edit input: Scanner) -> Formula {
   number = input.text_since(start).to_float()
     else fail input.error_at(start, "this isn't a number, or it's too large")
 
-  :constant(Complex(number, 0))
+  formula.number(Complex(number, 0))
 }
 
 // Names may run together, as in 2piiz, so this takes the longest one that comes next.
@@ -153,9 +153,9 @@ fn parse_name(edit input: Scanner) -> Formula {
   }
 
   if input.eat("ln") { return formula.call(:log, parse_parentheses(edit input)) }
-  if input.eat("pi") { return :constant(Complex(math.pi, 0)) }
-  if input.eat("e") { return :constant(complex.one.exp()) }
-  if input.eat("i") { return :constant(complex.i) }
+  if input.eat("pi") { return formula.number(Complex(math.pi, 0)) }
+  if input.eat("e") { return formula.number(complex.one.exp()) }
+  if input.eat("i") { return formula.number(complex.i) }
   if input.eat("z") { return :z }
   functions = Function.all.map(function => function.name).join(", ")
   fail input.error("unknown name. The names are z, i, pi, e, ln, {functions}")

@@ -24,7 +24,7 @@ test "factors side by side are multiplied" {
   expect parse("z^2(z-1)(z+i)") == parse("((z^2)*(z-1))*(z+i)")
   expect parse("exp(2piiz)") == parse("exp(2*pi*i*z)")
   expect parse("zsinh(z) ln(z)") == parse("z*sinh(z)*log(z)")
-  expect parse("1/2*3z") == parse("1.5*z")
+  expect parse("1/2*3z") == parse("((1/2)*3)*z")
 }
 
 test "a factor right after a power multiplies it, unless it could belong to the exponent" {
@@ -156,7 +156,7 @@ fn Tree.written(self, binding: Int) -> Text {
 fn Tree.built(self) -> Formula {
   match self {
     :z => :z
-    :number(n) => :constant(Complex(F64(n), 0))
+    :number(n) => formula.number(Complex(F64(n), 0))
     :call(function, argument) => formula.call(function, argument.built())
     :binary(operator, left, right) => formula.combine(operator, left.built(), right.built())
   }
