@@ -245,3 +245,9 @@ test "the rounding in a constant makes no zeros" {
   findings = found("(e^(i pi) + 1)z", strip)
   expect findings.points.is_empty() and findings.uncertain is [area] and area.rect == strip
 }
+
+test "a window whose top is a hair below a line of the grid is searched" {
+  window = plane.window(0, 10.1, -3.7, 1.1633058079826337)
+  findings = found("sqrt(i(z - 5.05 - 1.197i))", window)
+  expect findings.points.is_empty() and findings.uncertain.all(area => area.rect.is_within(window))
+}
