@@ -170,3 +170,21 @@ test "the boxes cover the window and a little more, with no gaps" (width: u8, he
   if grid.columns > 1 { expect grid.box(grid.index(1, 0)).left == first.right }
   if grid.rows > 1 { expect grid.box(grid.index(0, 1)).bottom == first.top }
 }
+
+type Line = Int where 1 <= it < boxes_along
+
+test "the last box has the window's corner, even beside a line" (start: i8, size: u8, line: Line) {
+  (low, length) = (F64(start) / 10, (F64(size) + 1) / 10)
+  square = Rect { left: low, right: low + length, bottom: low, top: low + length }
+  lines = Grid(square).rect(Block { left: 0, right: line, bottom: 0, top: line })
+  toward = each(-1000.0, 1000.0)
+  for window in [
+    Rect { ..square, right: lines.right },
+    Rect { ..square, right: lines.right.nextafter(toward) },
+    Rect { ..square, top: lines.top },
+    Rect { ..square, top: lines.top.nextafter(toward) },
+  ] {
+    grid = Grid(window)
+    expect grid.box(grid.size() - 1).has(Complex(window.right, window.top))
+  }
+}
