@@ -34,13 +34,22 @@ pub fn Grid.new(window: Rect) -> Grid {
   Grid {
     window,
     side,
-    columns: boxes_to_cover(window.width() / side + left_margin),
-    rows: boxes_to_cover(window.height() / side + bottom_margin),
+    columns: boxes_to_cover(window.left, window.right, left_margin, side),
+    rows: boxes_to_cover(window.bottom, window.top, bottom_margin, side),
   }
 }
 
-fn boxes_to_cover(length: F64) -> Count {
-  length.ceil().to_int(1, boxes_along + 1) else panic("a window is at most boxes_along long")
+// This goes by the lines themselves, since dividing the length by the side can round the other way.
+fn boxes_to_cover(low: F64, high: F64, margin: F64, side: F64) -> Count {
+  for count in 1..=boxes_along + 1 {
+    if line_at(count, low, margin, side) > high { return count }
+  }
+
+  panic("a window is at most boxes_along long")
+}
+
+fn line_at(index: Int, low: F64, margin: F64, side: F64) -> F64 {
+  low + (F64(index) - margin) * side
 }
 
 pub fn Grid.size(self) -> Int { @columns * @rows }
@@ -108,9 +117,9 @@ pub fn Grid.rect(self, block: Block) -> Rect {
   }
 }
 
-fn Grid.left_of(self, column: Int) -> F64 { @window.left + (F64(column) - left_margin) * @side }
+fn Grid.left_of(self, column: Int) -> F64 { line_at(column, @window.left, left_margin, @side) }
 
-fn Grid.bottom_of(self, row: Int) -> F64 { @window.bottom + (F64(row) - bottom_margin) * @side }
+fn Grid.bottom_of(self, row: Int) -> F64 { line_at(row, @window.bottom, bottom_margin, @side) }
 
 // Rounding leaves no gap between a block's boxes.
 pub proof fn Grid.some_box_has(self, block: Block, z: Complex) {
