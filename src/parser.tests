@@ -165,3 +165,7 @@ fn Tree.built(self) -> Formula {
 test "a formula that's written out reads back with the same value" (tree: Tree) {
   expect value_of(tree.written(1)) == tree.built().value_at(somewhere)
 }
+
+test "0^0 is 1, even if the exponent has a z in it" {
+  expect parse(each("0^0", "z^0", "z^z", "0^z")).value_at(complex.zero) == complex.one
+}
