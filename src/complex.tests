@@ -63,3 +63,10 @@ test "an inverse function undoes its function" (re: i8, im: i8) {
   expect is_close(z.sqrt() * z.sqrt(), z) and is_close(z.ln().exp(), z)
   expect is_close(z.asin().sin(), z) and is_close(z.acos().cos(), z) and is_close(z.atan().tan(), z)
 }
+
+test "both kinds of power agree on a whole exponent" {
+  (base, exponent) = (Complex(F64(each(-2..=2)), F64(each(-1..=1))), each(-3..=3))
+  (general, whole) = (base.power(Complex(F64(exponent), 0)), base.whole_power(i32(exponent)))
+  expect general.is_finite() == whole.is_finite()
+  if whole.is_finite() { expect is_close(general, whole) }
+}
