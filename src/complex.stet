@@ -61,6 +61,7 @@ pub fn Complex.whole_power(self, exponent: i32) -> Complex {
 }
 
 pub fn Complex.power(self, exponent: Complex) -> Complex {
+  if exponent == zero { return one }
   if self == zero and exponent.re > 0 { return zero }
   if self == zero { return Complex(F64.nan(), F64.nan()) }
   (exponent * @ln()).exp()
