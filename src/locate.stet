@@ -1,10 +1,10 @@
 // Finds the zeros and poles in a box, by cutting it into ever smaller ones.
-import math { tau }
 import ./complex { Complex }
 import ./formula { Formula }
 import ./hazards
 import ./plane { Rect }
-import ./winding { Doubt, Sample }
+import ./trend
+import ./winding { Doubt }
 
 pub type Kind = zero | pole
 
@@ -32,9 +32,7 @@ pub spec fn Point.is_counted_from(self, function: Formula) -> Bool {
   winding.turns_around(function, @box) returns turns and turns == @turns
 }
 
-const most_cuts = 1000     // Enough for some 50 points, in a box that's a few pixels wide.
-const sides = 16           // How many directions a point is looked at from.
-const least_change = 0.25  // A size that changes by fewer halvings than this is level.
+const most_cuts = 1000  // Enough for some 50 points, in a box that's a few pixels wide.
 
 // Where to try cutting a box. The later ones steer around a point that's on or near a cut.
 const cut_places = [
@@ -59,9 +57,6 @@ pub fn Target.new(function: Formula) -> Target {
 // A box that has been walked around. It's empty if the function doesn't wind and no hazard
 // vanishes.
 type Counted { box: Rect, turns: Int, is_empty: Bool } where not is_empty or turns == 0
-
-// What happens to the size of the values on the way in to a box.
-type Trend = vanishes | blows_up | levels_off | mixed
 
 type Search { target: read Target, finest: F64, cuts: Int = 0 }
 
@@ -143,7 +138,7 @@ fn Search.settle(self, counted: Counted) -> List<Point> {
   proved require counted.box.has_area()
 
   Counted { box, turns, .. } = counted
-  seeming: Kind = match trend_toward(@target.function, box) {
+  seeming: Kind = match trend.toward(@target.function, box) {
     :vanishes if turns != 0 => :zero
     :blows_up if turns != 0 => :pole
     :levels_off if turns == 0 => return []  // The hazard came to nothing, as in sin(z)/z.
@@ -163,56 +158,4 @@ fn Search.kind_in(self, counted: Counted, seeming: Kind) -> Kind {
   seen = Rect.square_around(counted.box.center(), 2 * counted.box.diagonal())
   if @turns_around(seen) != counted.turns { fail Doubt.crowded }
   seeming
-}
-
-// The hue also winds around z exp(1/z) and z/abs(z), which neither vanish nor blow up. So look
-// from all sides at how the size changes on the way in, from two diagonals away to one. At a
-// simple zero that's about one halving, and at least 0.7 wherever in the box the zero is.
-fn trend_toward(function: Formula, box: Rect) -> Trend {
-  inner = ring(function, box.center(), box.diagonal())
-  outer = ring(function, box.center(), 2 * box.diagonal())
-  (near, far) = (inner.map(log_size), outer.map(log_size))
-  if falls(far, near) { return :vanishes }
-  if falls(far.map(size => -size), near.map(size => -size)) { return :blows_up }
-  is_level = every side in 0..sides { (far[side] - near[side]).abs() <= least_change }
-  if not is_level or (function.is_analytic() and has_pole_terms(inner, outer)) { return :mixed }
-  :levels_off
-}
-
-fn ring(function: Formula, center: Complex, radius: F64) -> List<Sample> {
-  List.filled_by(sides, side => {
-    winding.sample(function, center + Complex.polar(radius, (F64(side) + 0.3) * tau / sides), 0)
-  })
-}
-
-fn log_size(sample: Sample) -> F64 { sample.value.abs().log2() }
-
-// A stretched zero, as of re(z) + 10i im(z), lies in a valley, and the few sides that look along it
-// can show anything. So it's enough that most of them fall, and that the highest does.
-fn falls(far: [F64], near: [F64]) -> Bool {
-  var falling = 0
-  for side, size in near {
-    if far[side] - size > least_change { falling += 1 }
-  }
-
-  falling >= sides * 3 / 4 and far.any(high => near.all(size => high - size > least_change))
-}
-
-// A zero and a pole that are too close to separate still leave a term such as 1/z in the function's
-// Laurent series. It at least doubles on the way in, and a removable singularity has none.
-fn has_pole_terms(inner: [Sample], outer: [Sample]) -> Bool {
-  noise = inner.sum(sample => sample.noise * sample.value.abs() / sides)
-  any power in 1..sides / 2 {
-    term_size(inner, power) > max(4 * noise, 1.5 * term_size(outer, power))
-  }
-}
-
-// The size on a ring of the term in z^-power.
-fn term_size(samples: [Sample], power: Int) -> F64 {
-  var mean = complex.zero
-  for side, sample in samples {
-    mean += sample.value * Complex.polar(1.0 / sides, F64(power * side) * tau / sides)
-  }
-
-  mean.abs()
 }
