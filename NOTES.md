@@ -1,7 +1,18 @@
 # Notes
 
 ## Open questions about the spec
-None.
+1. Should smaller jumps be detected? One of under 0.1% of the value is missed, so `z^2.0001` gets the
+   marker of a double zero, and the stripes of `log(z) + z^10` stop partway along its cut. Finding
+   them would take a slower search that follows each cut, and would stripe cuts that don't show.
+2. Should `2e+1` be refused? It's read as 20, as a calculator would, though on a blackboard it's
+   2e plus 1. Refusing it would rule out `2e-3` too.
+3. Should a constant that rounds to beside a cut be refused? `log(e^(-i pi))` comes to -i pi, where
+   the principal value is i pi. The alternative is to refuse the formula, or to snap to the cut.
+4. Should a search give up when there are too many points? Nothing limits the whole window's work,
+   so `sin(200re(z)) + i sin(200im(z))` takes three minutes to list its 65,025 zeros. A limit would
+   leave the rest of the window uncertain.
+5. Should boxes that are uncertain because something overflows be striped where the picture has no
+   gray? In `tanh(z) -w -1000 1000 -1000 1000` some 5,000 boxes are listed, and look ordinary.
 
 ## Rules that must always hold
 1. A marker stands on a real zero or pole, and its order is the whole number of turns that the hue
@@ -23,8 +34,8 @@ None.
 - Any box whose count can't be trusted is reported as uncertain, just as one that a jump crosses is,
   with its own reason, so that it doesn't look empty.
 - The command makes no sound, and writes no WAV.
-- A point on the window's edge is listed. The boxes reach a little past the edge, so a jump just
-  outside can make the boxes along it uncertain.
+- A point on the window's edge is listed. The boxes are square and reach up to one box past the
+  edge, so a jump or an overflow out there can make them uncertain, even all along a thin window.
 - A removable singularity, as in `sin(z)/z`, is neither marked nor uncertain.
 - An essential singularity is uncertain, and so is a zero that doesn't wind, as in `abs(z)`.
 - A constant's rounding counts too, so `(e^(i pi) + 1)z` is uncertain all over, as `z - z` is.

@@ -49,16 +49,21 @@ or `e^i*z`. The rule doesn't cover a power that has a `z` in it, so `z^2i` is st
 - Flat gray is a value that's undefined, or that overflows on the way.
 - A white disc is a zero and a black diamond is a pole, with the order inside. Crowded markers
   shrink to dots.
-- Stripes are uncertain boxes, which get no marker. The list says where they are and why. A box is
-  1/128 of the window's longer side, so zoom in to find a point that's right beside a cut.
+- Stripes are uncertain boxes, which get no marker. The list says where they are and why, and also
+  has those that are uncertain because a value is undefined or too large, which aren't striped. A
+  box is 1/128 of the window's longer side, so zoom in to find a point that's right beside a cut.
 - `within` is how far the true point may be from the listed one. Points that are closer together
   than that may be counted as one, with their turns added up. If a zero and a pole of one order
-  are too close to separate, their box is uncertain. They cancel unseen only if their effect is lost
-  in rounding, or if the formula has `conj`, `re`, `im`, `abs` or `arg`.
+  are too close to separate, their box is uncertain.
 
-The search samples the function, so it has limits. It can miss a jump of under 0.1% of the value.
-With `conj`, `re`, `im`, `abs` or `arg`, it can also miss zeros whose turns cancel, if they lie in a
-dip that's too narrow to show from the corners of their box.
+The search samples the function, so it has limits:
+- It can miss a jump of under 0.1% of the value.
+- It can miss a zero and a pole that are so close that their whole effect is lost in rounding.
+- An essential singularity that's far smaller than `within` can pass for a zero or a pole, as it
+  does in `z exp(1e-12/z)`.
+- With `conj`, `re`, `im`, `abs` or `arg`, it can miss a zero and a pole that are too close to
+  separate. It can also miss zeros that don't wind, or whose turns cancel, in a dip that's too narrow
+  to show from the corners of their box.
 
 ## What's proved, and what isn't
 The proofs don't rule out a panic, and only reading a formula is proved to end.
@@ -66,7 +71,8 @@ The proofs don't rule out a panic, and only reading a formula is proved to end.
 Proved, with where each proof stops:
 - **Orders.** A walk around a box counts a whole number of turns. Every point's order is the size of
   the count around its own small box, which is at least 1, and its place is inside that box. That
-  the count is the true one is only tested.
+  the count is the true one is only tested, and so is finding every point: the proofs would let a
+  box look empty when its turns add up to 0, and would let any box be uncertain.
 - **Jumps.** If a walk detects a jump in the function, around one of the window's boxes or while
   narrowing it down, all that the window shows of that box is in an uncertain area of the search's
   result, and no point is placed in it. No point is placed in any other uncertain area either.
