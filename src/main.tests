@@ -176,3 +176,91 @@ test "a picture that can't be saved is an error" with scenarios {
     expect result.exit_code == 1 and result.stderr.contains("no such file or folder")
   })
 }
+
+test "a constant on the negative axis has its principal value" with scenarios {
+  of_log = """
+    1 zero, 0 poles, 0 uncertain boxes
+
+    kind  order  turns  re  im          within
+    zero  1      +1     0   3.14159265  1e-8
+
+    """
+
+  of_sqrt_and_arg = """
+    1 zero, 1 pole, 0 uncertain boxes
+
+    kind  order  turns  re          im  within
+    zero  1      +1     0           1   1e-8
+    pole  1      -1     3.14159265  0   1e-8
+
+    """
+
+  of_ln_and_root = """
+    1 zero, 1 pole, 0 uncertain boxes
+
+    kind  order  turns  re          im          within
+    zero  1      +1     2.07944154  3.14159265  1e-8
+    pole  1      -1     1           1.73205081  1e-8
+
+    """
+
+  of_power = """
+    2 zeros, 0 poles, 0 uncertain boxes
+
+    kind  order  turns  re    im  within
+    zero  1      +1     -1.5  0   1e-8
+    zero  1      +1     0.5   0   1e-8
+
+    """
+
+  with_tool(() => {
+    expect run_command("'z-log(e^(-i pi))' -w -4 4 -4 4 -s 40 -o a.ppm")
+      == CommandResult { stdout: of_log }
+    expect run_command("'(z-sqrt(e^(-i pi)))/(z-arg(e^(-i pi)))' -w -4 4 -4 4 -s 40 -o a.ppm")
+      == CommandResult { stdout: of_sqrt_and_arg }
+    expect run_command(
+      "'(z-ln((1-sqrt(3)i)^3))/(z-(8e^(-i pi))^(1/3))' -w -4 4 -4 4 -s 40 -o a.ppm"
+    ) == CommandResult { stdout: of_ln_and_root }
+    expect run_command("'(e^(-i pi))^z-i' -s 40 -o a.ppm") == CommandResult { stdout: of_power }
+  })
+}
+
+test "a constant on the cut of asin or atan has its principal value" with scenarios {
+  expected = """
+    1 zero, 1 pole, 0 uncertain boxes
+
+    kind  order  turns  re          im          within
+    zero  1      +1     1.57079633  -1.3169579  1e-8
+    pole  1      -1     1.57079633  0.54930614  1e-8
+
+    """
+
+  with_tool(() => {
+    expect run_command("'(z-asin(2e^(-2i pi)))/(z-atan(2e^(-3i pi/2)))' -s 40 -o a.ppm")
+      == CommandResult { stdout: expected }
+  })
+}
+
+test "a constant beside a cut keeps its side, and mere rounding stays uncertain" with scenarios {
+  below = """
+    1 zero, 0 poles, 0 uncertain boxes
+
+    kind  order  turns  re  im           within
+    zero  1      +1     0   -3.14159265  1e-8
+
+    """
+
+  uncertain = """
+    0 zeros, 0 poles, 16,641 uncertain boxes
+
+    uncertain     left  right  bottom  top  why
+    16,641 boxes  -2    2      -2      2    values here are lost in rounding
+
+    """
+
+  with_tool(() => {
+    expect run_command("z-log(-1-1e-12i) -w -4 4 -4 4 -s 40 -o a.ppm")
+      == CommandResult { stdout: below }
+    expect run_command("z-log(sin(2pi)) -s 40 -o a.ppm") == CommandResult { stdout: uncertain }
+  })
+}
