@@ -1,0 +1,78 @@
+import ./parser
+
+// In each of these, a constant takes the place of the #.
+const cut_below_zero: List<Text> = ["log#", "ln#", "sqrt#", "arg#", "#^(1/3)", "#^i", "#^z"]
+const cut_beyond_one: List<Text> = ["asin#", "acos#"]
+const cut_beyond_i: List<Text> = ["atan#"]
+
+// Each cut, with the way that it points, typed plainly and in quarter turns.
+table Ray  | direction: Str | quarters: Int | patterns: [Text] {
+  negative | "(-1)"         | 2             | cut_below_zero
+  right    | "(1)"          | 0             | cut_beyond_one
+  up       | "(i)"          | 1             | cut_beyond_i
+  left     | "(-1)"         | 2             | cut_beyond_one
+  down     | "(-i)"         | 3             | cut_beyond_i
+}
+
+fn value_of(pattern: Str, constant: Str) -> Complex? {
+  parser.parse(pattern.replace("#", "({constant})")).value_at(Complex(0.75, -0.5))
+}
+
+fn agree(first: Complex?, second: Complex?) -> Bool {
+  first is some(a) and second is some(b) and (a - b).abs() <= 1e-6 * b.abs()
+}
+
+// Ways to write the ray's direction that leave some rounding behind.
+fn Ray.spellings(self, turns: Int, n: Int) -> List<Text> {
+  angle = "({@quarters + 4 * turns}pi/2)"
+  [
+    "e^(i{angle})",
+    "exp(i{angle})",
+    "(cos{angle} + i sin{angle})",
+    "exp(i{angle}/{n})^({n})",
+    "exp({n}i) exp(i({angle} - {n}))",
+    "{@direction}(1 - sqrt(3)i)^3/(-8)",
+    "{@direction}((1 + i)/sqrt(2))^8",
+    "{@direction}sqrt({n} + i)^2/({n} + i)",
+    "{@direction}gamma(2 + i/{n})/gamma(1 + i/{n})/(1 + i/{n})",
+  ]
+}
+
+test "a constant on a cut has one value, however it's written" (far: u8, turns: i8, n: u8) {
+  (ray, size) = (each(Ray.all), 1.1.powi(i32(far) + 1))
+  for pattern in ray.patterns {
+    plain = value_of(pattern, "{size}{ray.direction}")
+    for spelling in ray.spellings(turns, Int(n) + 1) {
+      expect agree(value_of(pattern, "{size}*{spelling}"), plain)
+    }
+  }
+}
+
+test "a negative constant has one value at any size" {
+  (pattern, size) = (each(cut_below_zero), each("1e-280", "1e-20", "0.5", "1", "1e280"))
+  for spelling in Ray.negative.spellings(-1, 3) {
+    expect agree(value_of(pattern, "{size}*{spelling}"), value_of(pattern, "-{size}"))
+  }
+}
+
+test "a constant just beside a cut has the value of its own side" (far: u8) {
+  (ray, size) = (each(Ray.all), 1.1.powi(i32(far) + 1))
+  on_cut = "{size}{ray.direction}"
+  for pattern in ray.patterns {
+    for (side, other_side) in [("+", "-"), ("-", "+")] {
+      beside = value_of(pattern, "{on_cut}(1 {side} 1e-14i)")
+      expect agree(beside, value_of(pattern, "{on_cut}(1 {side} 1e-8i)"))
+      expect not agree(beside, value_of(pattern, "{on_cut}(1 {other_side} 1e-8i)"))
+    }
+  }
+}
+
+test "a constant that's nothing but rounding keeps its value and its doubt" (n: u8) {
+  noise = "sin({Int(n) + 1}pi)"
+  function = each(Function.log, :sqrt, :arg, :asin, :acos, :atan)
+  for text in [noise, "i{noise}", "(i - 1){noise}", "1e17(i - 1){noise}"] {
+    argument = parser.parse(text)
+    unfolded = estimate.of(:call(function, argument), complex.zero, 0) else panic("it's defined")
+    expect call(function, argument) == :constant(unfolded.value, unfolded.error)
+  }
+}
