@@ -6,12 +6,10 @@
    them would take a slower search that follows each cut, and would stripe cuts that don't show.
 2. Should `2e+1` be refused? It's read as 20, as a calculator would, though on a blackboard it's
    2e plus 1. Refusing it would rule out `2e-3` too.
-3. Should a constant that rounds to beside a cut be refused? `log(e^(-i pi))` comes to -i pi, where
-   the principal value is i pi. The alternative is to refuse the formula, or to snap to the cut.
-4. Should a search give up when there are too many points? Nothing limits the whole window's work,
+3. Should a search give up when there are too many points? Nothing limits the whole window's work,
    so `sin(200re(z)) + i sin(200im(z))` takes three minutes to list its 65,025 zeros. A limit would
    leave the rest of the window uncertain.
-5. Should boxes that are uncertain because something overflows be striped where the picture has no
+4. Should boxes that are uncertain because something overflows be striped where the picture has no
    gray? In `tanh(z) -w -1000 1000 -1000 1000` some 5,000 boxes are listed, and look ordinary.
 
 ## Rules that must always hold
@@ -25,6 +23,9 @@
 7. A formula that starts with a minus sign gives the same list and the same plot as that formula in
    parentheses.
 8. The only file that a run creates or changes is the picture that the user named.
+9. A constant on a cut takes the same principal value however it's written: plainly, in polar form,
+   or as a power or product.
+10. A constant that's farther from a cut than its rounding keeps its side.
 
 ## Other rules
 - A formula may use `conj`, `re`, `im`, `abs` and `arg` as well as the usual functions. With those,

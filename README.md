@@ -43,6 +43,14 @@ So is `e^iz`: a power that has no `z` in it, and whose exponent doesn't end with
 followed by another factor with no operator between them. Spaces make no difference. Write `e^(iz)`
 or `e^i*z`. The rule doesn't cover a power that has a `z` in it, so `z^2i` is still `(z^2)*i`.
 
+A constant (a part with no `z`) that's within its own rounding of a cut counts as on that cut, so
+`log(e^(-i pi))` is `i pi`, as `log(-1)` is. That goes for the argument of `log`, `ln`, `sqrt`,
+`arg`, `asin`, `acos` and `atan`, and for the base of a power.
+- One that's farther away, such as `-1-1e-12i`, keeps its side. One that's typed closer than
+  rounding, such as `-1-1e-20i`, may count as on the cut. The limit is about 2e-15 of a short
+  constant's size, and more if it takes many steps or its terms cancel.
+- One that's nothing but rounding gains no certainty, so `z-log(sin(2pi))` is uncertain all over.
+
 ## Reading the result
 - Red is positive, and the hue goes counterclockwise through green and blue. Black is 0, and white
   is huge. If a whole picture is dark or pale, multiply the formula by a constant.
@@ -104,4 +112,4 @@ Checked on every run:
 
 Only tested, besides: the arithmetic, the colors of values, the listed digits and `within`, telling
 zeros from poles and from other singular points, that a leading minus means what it does in
-parentheses, the list's text and the file formats.
+parentheses, which side of a cut a constant takes, the list's text and the file formats.

@@ -1,5 +1,6 @@
 // A function of z, as a tree, and its value at a point.
 import ./complex { Complex }
+import ./cuts { Cut }
 import ./estimate
 
 pub type Operator = plus | minus | times | over | power
@@ -36,6 +37,7 @@ pub fn number(value: Complex) -> Formula { :constant(value, 0) }
 // Joins two formulas, and works out the result now if neither depends on z.
 pub fn combine(operator: Operator, take left: Formula, take right: Formula) -> Formula {
   is_constant = left is :constant(_, _) and right is :constant(_, _)
+  if operator == :power { left.snap_to(:below_zero) }
   joined: Formula = if operator == :power and right.whole_number() is some(exponent) {
     :whole_power(left, exponent)
   } else {
@@ -48,8 +50,23 @@ pub fn combine(operator: Operator, take left: Formula, take right: Formula) -> F
 // Applies a function, and works out the result now if its argument doesn't depend on z.
 pub fn call(function: Function, take argument: Formula) -> Formula {
   is_constant = argument is :constant(_, _)
+  if cut_of(function) is some(cut) { argument.snap_to(cut) }
   applied: Formula = :call(function, argument)
   if is_constant { applied.as_constant() } else { applied }
+}
+
+table cut_of(function: Function) -> Cut? {
+  :log or :sqrt or :arg                 => :below_zero
+  :asin or :acos                        => :beyond_one
+  :atan                                 => :beyond_i
+  :exp or :sin or :cos or :tan          => none
+  :sinh or :cosh or :tanh               => none
+  :gamma or :conj or :re or :im or :abs => none
+}
+
+// A constant that's within its own rounding of the cut counts as on it. It keeps its error.
+fn Formula.snap_to(edit self, cut: Cut) {
+  if self is :constant(value, error) { self = :constant(cut.snap(value, error), error) }
 }
 
 fn Formula.as_constant(self) -> Formula {

@@ -1,0 +1,26 @@
+// Where the many-valued functions jump. Rounding leaves e^(-i pi) a hair below the negative axis,
+// and that mustn't choose its logarithm.
+import ./complex { Complex }
+
+// Each runs along an axis: leftward from 0, outward from ±1, or outward from ±i.
+pub type Cut = below_zero | beyond_one | beyond_i
+
+// Moves z onto the cut if it's within `error` of it.
+pub fn Cut.snap(self, z: Complex, error: F64) -> Complex {
+  // What's nothing but rounding could be anywhere, so it's no more on the cut than off it.
+  if not (error < z.abs()) { return z }
+
+  match self {
+    :below_zero => if z.re < 0 { snap_to_real_axis(z, error) } else { z }
+    :beyond_one => snap_beyond_one(z, error)
+    :beyond_i => complex.i * snap_beyond_one(-complex.i * z, error)
+  }
+}
+
+fn snap_beyond_one(z: Complex, error: F64) -> Complex {
+  if z.re.abs() > 1 { snap_to_real_axis(z, error) } else { z }
+}
+
+fn snap_to_real_axis(z: Complex, error: F64) -> Complex {
+  if z.im.abs() <= error { Complex(z.re, 0) } else { z }
+}
