@@ -40,6 +40,9 @@
 - A removable singularity, as in `sin(z)/z`, is neither marked nor uncertain.
 - An essential singularity is uncertain, and so is a zero that doesn't wind, as in `abs(z)`.
 - A constant's rounding counts too, so `(e^(i pi) + 1)z` is uncertain all over, as `z - z` is.
+- A constant that's within its rounding of ±1 or ±i, where a cut ends, counts as just that point. So
+  `acos(e^(i pi))` is as exact as `acos(-1)`, and `atan(e^(i pi/2))` is undefined, as `atan(i)` is.
+  It has to be within 1e-12 too, or one that has lost its digits would put a marker on a false zero.
 - A box with more than some 50 points, or whose hue turns thousands of times, is uncertain.
 - A box is uncertain if a divisor overflows there, even the cosine behind a `tan`.
 - Where rounding or overflow hides the hue around a point, it's still found if the patch is at most

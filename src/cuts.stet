@@ -5,6 +5,10 @@ import ./complex { Complex }
 // Each runs along an axis: leftward from 0, outward from ±1, or outward from ±i.
 pub type Cut = below_zero | beyond_one | beyond_i
 
+// asin and acos are taken to be exact at ±1, so a constant that has lost most of its digits would
+// gain a false certainty if it were moved there from any farther away than this.
+const farthest_from_end = 1e-12
+
 // Moves z onto the cut if it's within `error` of it.
 pub fn Cut.snap(self, z: Complex, error: F64) -> Complex {
   // What's nothing but rounding could be anywhere, so it's no more on the cut than off it.
@@ -18,6 +22,8 @@ pub fn Cut.snap(self, z: Complex, error: F64) -> Complex {
 }
 
 fn snap_beyond_one(z: Complex, error: F64) -> Complex {
+  end = Complex(z.re.sign(), 0)
+  if (z - end).abs() <= min(error, farthest_from_end) { return end }
   if z.re.abs() > 1 { snap_to_real_axis(z, error) } else { z }
 }
 

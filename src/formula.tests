@@ -76,3 +76,18 @@ test "a constant that's nothing but rounding keeps its value and its doubt" (n: 
     expect call(function, argument) == :constant(unfolded.value, unfolded.error)
   }
 }
+
+test "a constant at ±1 or ±i is that very point, however it's written" (turns: i8, n: u8) {
+  ray = each(Ray.right, :up, :left, :down)
+  for pattern in ray.patterns {
+    for spelling in ray.spellings(turns, Int(n) + 1) {
+      expect value_of(pattern, spelling) == value_of(pattern, ray.direction)
+    }
+  }
+}
+
+test "a constant that has lost most of its digits gains no certainty at the end of a cut" {
+  meant = each("0.9", "-0.9", "1.1", "1 + 0.1i")
+  :constant(value, error) = parser.parse("acos({meant} + 1e14i sin(pi))") else panic("it has no z")
+  expect value_of("acos#", meant) is some(exact) and (value - exact).abs() <= error
+}
