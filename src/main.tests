@@ -264,3 +264,11 @@ test "a constant beside a cut keeps its side, and mere rounding stays uncertain"
     expect run_command("z-log(sin(2pi)) -s 40 -o a.ppm") == CommandResult { stdout: uncertain }
   })
 }
+
+test "a constant on a cut is painted as it is when it's typed plainly" with scenarios {
+  with_tool(() => {
+    expect run_command("'(e^(-i pi))^z-i' -s 40 -o polar.ppm").exit_code == 0
+    expect run_command("(-1)^z-i -s 40 -o plain.ppm").exit_code == 0
+    expect read_file_bytes("polar.ppm") is some(polar) and read_file_bytes("plain.ppm") == polar
+  })
+}
