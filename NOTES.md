@@ -1,16 +1,7 @@
 # Notes
 
 ## Open questions about the spec
-1. Should smaller jumps be detected? One of under 0.1% of the value is missed, so `z^2.0001` gets the
-   marker of a double zero, and the stripes of `log(z) + z^10` stop partway along its cut. Finding
-   them would take a slower search that follows each cut, and would stripe cuts that don't show.
-2. Should `2e+1` be refused? It's read as 20, as a calculator would, though on a blackboard it's
-   2e plus 1. Refusing it would rule out `2e-3` too.
-3. Should a search give up when there are too many points? Nothing limits the whole window's work,
-   so `sin(200re(z)) + i sin(200im(z))` takes three minutes to list its 65,025 zeros. A limit would
-   leave the rest of the window uncertain.
-4. Should boxes that are uncertain because something overflows be striped where the picture has no
-   gray? In `tanh(z) -w -1000 1000 -1000 1000` some 5,000 boxes are listed, and look ordinary.
+None.
 
 ## Rules that must always hold
 1. A marker stands on a real zero or pole, and its order is the whole number of turns that the hue

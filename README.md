@@ -43,6 +43,8 @@ So is `e^iz`: a power that has no `z` in it, and whose exponent doesn't end with
 followed by another factor with no operator between them. Spaces make no difference. Write `e^(iz)`
 or `e^i*z`. The rule doesn't cover a power that has a `z` in it, so `z^2i` is still `(z^2)*i`.
 
+`2e+1` is 20 and `2e-1` is 0.2, as on a calculator. For Euler's number, write `2e + 1` or `2*e+1`.
+
 A constant (a part with no `z`) that's within its own rounding of a cut counts as on that cut, so
 `log(e^(-i pi))` is `i pi`, as `log(-1)` is. That goes for the argument of `log`, `ln`, `sqrt`,
 `arg`, `asin`, `acos` and `atan`, and for the base of a power.
@@ -58,11 +60,15 @@ A constant (a part with no `z`) that's within its own rounding of a cut counts a
 - A white disc is a zero and a black diamond is a pole, with the order inside. Crowded markers
   shrink to dots.
 - Stripes are uncertain boxes, which get no marker. The list says where they are and why, and also
-  has those that are uncertain because a value is undefined or too large, which aren't striped. A
-  box is 1/128 of the window's longer side, so zoom in to find a point that's right beside a cut.
+  has those that are uncertain because a value is undefined or too large, which aren't striped,
+  even where nothing is gray. A box is 1/128 of the window's longer side, so zoom in to find a point
+  that's right beside a cut.
 - `within` is how far the true point may be from the listed one. Points that are closer together
   than that may be counted as one, with their turns added up. If a zero and a pole of one order
   are too close to separate, their box is uncertain.
+
+The search doesn't give up on a crowded window. Tens of thousands of points can take minutes, and a
+smaller window is the cure.
 
 The search samples the function, so it has limits:
 - It can miss a jump of under 0.1% of the value.

@@ -272,3 +272,19 @@ test "a constant on a cut is painted as it is when it's typed plainly" with scen
     expect read_file_bytes("polar.ppm") is some(polar) and read_file_bytes("plain.ppm") == polar
   })
 }
+
+test "2e-1 is a number, and 2e + 1 has Euler's" with scenarios {
+  expected = """
+    1 zero, 1 pole, 0 uncertain boxes
+
+    kind  order  turns  re         im  within
+    zero  1      +1     0.2        0   1e-7
+    pole  1      -1     4.4365637  0   1e-7
+
+    """
+
+  with_tool(() => {
+    expect run_command("'(z-2e-1)/(z-2e + 1)' -w -5 5 -5 5 -s 40 -o a.ppm")
+      == CommandResult { stdout: expected }
+  })
+}
