@@ -17,6 +17,10 @@ None.
 9. A constant on a cut takes the same principal value however it's written: plainly, in polar form,
    or as a power or product.
 10. A constant that's farther from a cut than its rounding keeps its side.
+11. The turns along a contour equal the turns of the points inside, or the report says that one of
+    them is uncertain or incomplete.
+12. A printed residue or integral is within its `within` of the true one, even close to a pole.
+13. The contour that's drawn is the one that's measured, in the same direction.
 
 ## Other rules
 - A formula may use `conj`, `re`, `im`, `abs` and `arg` as well as the usual functions. With those,
@@ -50,3 +54,11 @@ None.
 - A formula nests at most 1,000 deep. The whole of it is the first level, and each pair of
   parentheses, sign and exponent opens another.
 - The picture replaces a file of the same name, all at once. The list is printed after it's saved.
+- In a contour's value, a real or imaginary part that's within its rounding of 0 counts as 0. So
+  `e^(2pi i)` is a radius and `sin(pi)` isn't. A value whose rounding has no bound, as in
+  `1/sin(pi)`, is undefined.
+- A contour may leave the window by its values' rounding, but never by more than 1/10,000 of the
+  window's longer side, so `tan(pi/2)` is no corner.
+- Whether a point is on a contour goes by the digits and the `within` that the list prints. The
+  contour's own rounding is added to that, and counts for an uncertain box too.
+- A small residue or integral is written out, as `0.00000063i`. Its `within` is a power of ten.
