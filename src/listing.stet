@@ -67,3 +67,11 @@ fn area_row(area: Area) -> List<Text> {
     area.doubt.explanation,
   ]
 }
+
+pub fn times_i(number: Str) -> Text {
+  match number {
+    "1" => "i"
+    "-1" => "-i"
+    else => "{number}i"
+  }
+}

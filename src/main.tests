@@ -26,6 +26,16 @@ test "it saves an SVG with a title, and a marker on each point" with scenarios {
   })
 }
 
+test "an SVG's ticks have i and -i, with no 1" with scenarios {
+  with_tool(() => {
+    expect run_command("z -w 0 0.01 -1.5 1.5 -s 8 -o a.svg").exit_code == 0
+    saved = read_file("a.svg") else panic("no picture")
+    for label in ["-1.2i", "-i", "-0.2i", "0", "i", "1.2i"] {
+      expect saved.contains("text-anchor=\"end\">{label}<")
+    }
+  })
+}
+
 test "it lists each zero and pole" with scenarios {
   expected = """
     3 zeros (4 by order), 2 poles, 0 uncertain boxes

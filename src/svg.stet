@@ -87,7 +87,7 @@ fn re_tick(plot: View, re: F64) -> Html {
 
 fn im_tick(plot: View, im: F64) -> Html {
   y = short(plot.position(Complex(0, im)).1)
-  label = if im == 0 { "0" } else { "{im}i" }
+  label = if im == 0 { "0" } else { listing.times_i("{im}") }
   """
     <line x1="-6" x2="0" y1="{y}" y2="{y}" stroke="#222"/><text x="-14" y="{y}" dy="0.35em" text-anchor="end">{label}</text>
     """
