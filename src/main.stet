@@ -3,6 +3,7 @@ import io
 import scan
 import system { Setting }
 import ./color
+import ./contour { Contour }
 import ./listing
 import ./marks
 import ./parser
@@ -19,6 +20,7 @@ data Options {
   out: cli.File,                  // the picture to write, ending in .svg or .ppm
   size: picture.Side = 800,       // pixels along the longer side
   bands: color.Bands = :size,     // contour bands
+  contour: Text?,                 // circle(c, r), semicircle(c, r) or polygon(a, b, c, ...)
 }
 
 Options is cli.Cli {
@@ -26,7 +28,8 @@ Options is cli.Cli {
   window as "-w --window LEFT RIGHT BOTTOM TOP",
   out as "-o --out FILE",
   size as "-s --size PIXELS",
-  bands as "--bands"
+  bands as "--bands",
+  contour as "--contour SHAPE"
 }
 
 // A command line for std/cli to read in place of the real one.
@@ -90,10 +93,10 @@ fn render(format: Format, formula: Str, take painted: Picture, findings: Finding
   }
 }
 
-fn report_mistake(formula: Str, mistake: scan.ParseError) -> u8 {
-  line = formula.lines().get(mistake.line - 1) else ""
+fn report_mistake(text: Str, mistake: scan.ParseError, prefix: Str = "") -> u8 {
+  line = text.lines().get(mistake.line - 1) else ""
   caret = "^".pad_start(mistake.column)
-  io.print_error("colorwheel: {mistake.message}\n  {line}\n  {caret}")
+  io.print_error("colorwheel: {prefix}{mistake.message}\n  {line}\n  {caret}")
   2
 }
 
@@ -152,6 +155,16 @@ fn main() -> u8 {
 
   format = format_of(options.out.text())
     else return io.report(2, "colorwheel: --out: the name has to end in .svg or .ppm")
+
+  var path: Contour? = none
+  if options.contour is some(shape) {
+    typed = contour.parse(shape) catch e { return report_mistake(shape, e, "--contour: ") }
+    if not typed.fits(window) {
+      return io.report(2, "colorwheel: --contour: it leaves the window")
+    }
+
+    path = typed
+  }
 
   findings = survey.search(function, window)
   painted = picture.paint(function, picture.View(window, options.size), options.bands)

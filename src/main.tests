@@ -298,3 +298,18 @@ test "2e-1 is a number, and 2e + 1 has Euler's" with scenarios {
       == CommandResult { stdout: expected }
   })
 }
+
+test "a mistake in a contour names the option, and nothing is written" with scenarios {
+  with_tool(() => {
+    expect run_command("1/z --contour 'circle(1, 1.5)' -s 40 -o a.ppm")
+      == refusal("--contour: it leaves the window")
+    expect run_command("-sin(z) --contour 'circle(z, 1)' -o a.ppm")
+      == refusal("--contour: this has to be a constant, with no z\n  circle(z, 1)\n         ^")
+    for shape in ["", "''", "-1", "-sin(1)", "'circle(0, 1)' --contour oval"] {
+      refused = run_command("z -o a.ppm --contour {shape}")
+      expect refused.exit_code == 2 and refused.stderr.contains("--contour")
+    }
+
+    expect read_file_bytes("a.ppm") is none
+  })
+}

@@ -12,7 +12,7 @@ import ./formula { Formula, Function }
 
 const digits = ascii_set("0123456789")
 const digits_and_point = ascii_set("0123456789.")
-const letters = ascii_set_where(c => c is 'a'..='z' | 'A'..='Z')
+pub const letters = ascii_set_where(c => c is 'a'..='z' | 'A'..='Z')
 
 // Fails with a scan.ParseError, which says where the mistake is.
 pub fn parse(text: Str) -> Formula {
@@ -20,12 +20,14 @@ pub fn parse(text: Str) -> Formula {
   claim terminates
 
   var input = scan.new(text)
-  whole = parse_sum(edit input) catch TooDeep(_) {
-    fail input.error("the formula is nested too deeply")
-  }
-
+  whole = parse_next(edit input)
   if input.skip_to_token() is not none { fail input.error("expected an operator") }
   whole
+}
+
+// Reads a formula, and leaves whatever follows it.
+pub fn parse_next(edit input: Scanner) -> Formula {
+  parse_sum(edit input) catch TooDeep(_) { fail input.error("the formula is nested too deeply") }
 }
 
 fn parse_sum(edit input: Scanner) -> Formula {

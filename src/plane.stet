@@ -35,6 +35,15 @@ pub fn Rect.reach(self) -> F64 {
 // A length that rounding could hide, anywhere in it.
 pub fn Rect.blur(self) -> F64 { @reach() * 4 * F64.epsilon() }
 
+pub fn Rect.widened(self, margin: F64) -> Rect {
+  Rect {
+    left: @left - margin,
+    right: @right + margin,
+    bottom: @bottom - margin,
+    top: @top + margin,
+  }
+}
+
 // Cuts it in four, at this share of its width and of its height. Returns none if it's too small for
 // floats to cut there.
 pub fn Rect.quarters(self, across: F64, up: F64) -> [Rect; 4]? {

@@ -1,0 +1,32 @@
+// A piece of a path, which is a straight line or an arc.
+import ./complex { Complex }
+import ./plane { Rect }
+
+// `bend` is the angle that it turns left by, which is 0 for a line. It's held by its ends, and not
+// by a center, so that its parts join exactly, and a short one has all the digits of its place.
+pub data Piece { from: Complex, to: Complex, bend: F64 = 0 }
+
+// The point at this share of the way along it.
+pub fn Piece.at(self, share: F64) -> Complex {
+  if @bend == 0 { return @from + (@to - @from) * share }
+  size = (@bend * share / 2).sin() / (@bend / 2).sin()
+  @from + (@to - @from) * Complex.polar(size, @bend * (share - 1) / 2)
+}
+
+// The derivative of `at`.
+pub fn Piece.velocity(self, share: F64) -> Complex {
+  if @bend == 0 { return @to - @from }
+  (@to - @from) * Complex.polar(@bend / 2 / (@bend / 2).sin(), @bend * (share - 0.5))
+}
+
+pub fn Piece.length(self) -> F64 { @velocity(0.5).abs() }
+
+// A contour's arcs each stay in one quarter of their circle, so their ends are their extremes.
+pub fn Piece.bounds(self) -> Rect {
+  Rect {
+    left: min(@from.re, @to.re),
+    right: max(@from.re, @to.re),
+    bottom: min(@from.im, @to.im),
+    top: max(@from.im, @to.im),
+  }
+}
