@@ -6,6 +6,7 @@ import ./color
 import ./contour { Contour }
 import ./listing
 import ./marks
+import ./outline
 import ./parser
 import ./picture { Picture }
 import ./plane
@@ -82,11 +83,18 @@ fn format_of(file_name: Str) -> Format? {
   Format.from_name((try file_name.cut_last('.').1).lower_ascii())
 }
 
-fn render(format: Format, formula: Str, take painted: Picture, findings: Findings) -> List<u8> {
+fn render(
+  format: Format,
+  formula: Str,
+  take painted: Picture,
+  findings: Findings,
+  path: Contour?,
+) -> List<u8> {
   marks.hatch(edit painted, findings.uncertain)
   match format {
-    :svg => svg.page(formula, painted, findings).into_bytes()
+    :svg => svg.page(formula, painted, findings, path).into_bytes()
     :ppm => {
+      if path is some(drawn) { outline.draw(edit painted, drawn) }
       marks.draw_markers(edit painted, findings.points)
       painted.ppm()
     }
@@ -168,7 +176,7 @@ fn main() -> u8 {
 
   findings = survey.search(function, window)
   painted = picture.paint(function, picture.View(window, options.size), options.bands)
-  contents = render(format, formula, painted, findings)
+  contents = render(format, formula, painted, findings, path)
   io.save(options.out.path(), contents) catch e { return io.report(1, "colorwheel: {e}") }
   io.write_stdout(listing.text(findings, window)) catch e { return io.report(1, "colorwheel: {e}") }
   0

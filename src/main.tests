@@ -313,3 +313,13 @@ test "a mistake in a contour names the option, and nothing is written" with scen
     expect read_file_bytes("a.ppm") is none
   })
 }
+
+test "an SVG has the last contour that's given, under its markers and in its key" with scenarios {
+  with_tool(() => {
+    expect run_command("z --contour oval --contour 'polygon(0, i, 1)' -s 8 -o a.svg").exit_code == 0
+    saved = read_file("a.svg") else panic("no picture")
+    below_markers = saved.cut_text(`<g id="markers">`).0
+    expect below_markers.contains(`d="M400 400L400 200L600 400L400 400M`)
+    expect saved.contains(">contour</text>")
+  })
+}

@@ -142,6 +142,6 @@ fn Marker.has_label_at(self, column: Int, row: Int) -> Bool {
 }
 
 // The first pixel that a stretch touches and the one after its last, out of `count`.
-fn touched(from: F64, to: F64, count: Side) -> (Int, Int) {
+pub fn touched(from: F64, to: F64, count: Side) -> (Int, Int) {
   (from.floor().to_int_clamped(0, count), to.ceil().to_int_clamped(0, count))
 }

@@ -30,3 +30,36 @@ pub fn Piece.bounds(self) -> Rect {
     top: max(@from.im, @to.im),
   }
 }
+
+pub fn Piece.cut_at(self, share: F64) -> [Piece; 2] {
+  joint = @at(share)
+  [
+    Piece { from: @from, to: joint, bend: @bend * share },
+    Piece { from: joint, to: @to, bend: @bend * (1 - share) },
+  ]
+}
+
+// This is off center, where a person is unlikely to have put a removable singularity.
+pub fn Piece.cut(self) -> [Piece; 2] { @cut_at(0.41421356237309515) }
+
+pub fn Piece.cut_shorter_than(self, longest: F64) -> List<Piece> {
+  if @length() <= longest { return [self] }
+  @cut().flat_map(part => part.cut_shorter_than(longest))
+}
+
+pub fn Piece.distance_to(self, z: Complex) -> F64 {
+  if @bend == 0 {
+    along = (z - @from) / (@to - @from)
+    if 0 < along.re < 1 { return along.im.abs() * @length() }
+  } else {
+    (toward, spoke) = (z - @center(), @from - @center())
+    if 0 < (toward / spoke).arg() < @bend { return (toward.abs() - spoke.abs()).abs() }
+  }
+
+  min((z - @from).abs(), (z - @to).abs())
+}
+
+// The center of an arc's circle.
+fn Piece.center(self) -> Complex {
+  @from + (@to - @from) * Complex(0.5, 0.5 / (@bend / 2).tan())
+}

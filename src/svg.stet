@@ -3,9 +3,11 @@ import codec
 import markup
 import ./color
 import ./complex { Complex }
+import ./contour { Contour }
 import ./listing
 import ./locate { Kind }
 import ./marks { Marker }
+import ./outline { Stroke }
 import ./picture { Picture, View }
 import ./plane { Rect }
 import ./png
@@ -17,10 +19,11 @@ const top_margin = 76
 const bottom_margin = 44
 const key_width = 190
 const key_height = 360
+const key_row_height = 34
 const digit_width = 8  // Roughly, in a tick's label.
 
-// The picture should have its stripes already, but no markers.
-pub fn page(formula: Str, painted: Picture, findings: Findings) -> Text {
+// The picture should have its stripes already, but no contour or markers.
+pub fn page(formula: Str, painted: Picture, findings: Findings, path: Contour?) -> Text {
   plot = View(painted.view.window, plot_size)
   window = plot.window
   im_ticks = ticks(window.bottom, window.top, plot.height / 48)
@@ -29,11 +32,13 @@ pub fn page(formula: Str, painted: Picture, findings: Findings) -> Text {
   re_ticks = ticks(window.left, window.right, plot.width / re_room)
 
   width = left_margin + max(plot.width + key_width, 520)
-  height = top_margin + max(plot.height, key_height) + bottom_margin
+  contour_room = if path is none { 0 } else { key_row_height }
+  height = top_margin + max(plot.height, key_height) + bottom_margin + contour_room
   scale = F64(max(painted.view.width, painted.view.height)) / plot_size
   title = "f(z) = {formula}"
   title_size = min(22.0, 1.6 * F64(width - left_margin) / F64(title.size))
   markers = marks.markers(plot, findings.points).map(marker => marker_shape(marker))
+  contour: Html = if path is some(drawn) { contour_parts(plot, drawn) } else { "" }
   document: Html = """
     <svg xmlns="http://www.w3.org/2000/svg" viewBox="0 0 {width} {height}" width="{short(F64(width) * scale)}" height="{short(F64(height) * scale)}" font-family="sans-serif" font-size="13" fill="#222">
     <title>{title}</title>
@@ -44,7 +49,7 @@ pub fn page(formula: Str, painted: Picture, findings: Findings) -> Text {
     {image(painted, plot.width, plot.height)}
     {re_ticks.map(re => re_tick(plot, re))}
     {im_ticks.map(im => im_tick(plot, im))}
-    <g id="markers">{markers}</g>
+    {contour}<g id="markers">{markers}</g>
     <g transform="translate({plot.width + 30} 0)">{key()}</g>
     </g>
     </svg>
@@ -110,6 +115,25 @@ fn marker_shape(marker: Marker) -> Html {
   size = short(marker.radius * 3.6 / F64(marker.label.size + 2))
   """
     <g class="{marker.kind.name}" transform="translate({short(marker.x)} {short(marker.y)})">{shape}<text dy="0.36em" text-anchor="middle" font-weight="bold" font-size="{size}" fill="{ink}">{marker.label}</text></g>
+    """
+}
+
+// The contour, and its row at the foot of the key.
+fn contour_parts(plot: View, path: Contour) -> Html {
+  tip = Complex(17, 0)
+  sample: List<Stroke> = [[Complex(2, 0), Complex(24, 0)], outline.arrowhead(tip, Complex(9, 0))]
+  """
+    <g id="contour">{contour_shape(outline.strokes(plot, path))}</g>
+    <g transform="translate({plot.width + 30} 364)">{contour_shape(sample)}<text x="34" y="5">contour</text></g>
+
+    """
+}
+
+fn contour_shape(strokes: [Stroke]) -> Html {
+  lines = strokes.map(stroke => stroke.map(at => "{short(at.re)} {short(at.im)}").join("L"))
+  steps = "M{lines.join("M")}"
+  """
+    <g fill="none" stroke-linecap="round" stroke-linejoin="round"><path d="{steps}" stroke="#000" stroke-width="4"/><path d="{steps}" stroke="#fff" stroke-width="2"/></g>
     """
 }
 
