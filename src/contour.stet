@@ -1,5 +1,5 @@
 // A closed path, and how it's read from --contour.
-import math { pi }
+import math { pi, tau }
 import scan { Scanner }
 import ./complex { Complex }
 import ./estimate { Estimate }
@@ -112,4 +112,16 @@ pub fn Contour.fits(self, window: Rect) -> Bool {
   // A value that has lost its digits, such as tan(pi/2), is within its rounding of any window.
   slack = min(@blur + window.blur(), window.longer_side() / 10_000)
   @pieces.all(part => part.bounds().is_within(window.widened(slack)))
+}
+
+pub fn Contour.passes_within(self, distance: F64, z: Complex) -> Bool {
+  @pieces.any(part => part.distance_to(z) <= distance + @blur)
+}
+
+pub fn Contour.meets(self, rect: Rect) -> Bool { @pieces.any(part => part.meets(rect, @blur)) }
+
+// Its counterclockwise trips around z, which isn't on it, less its clockwise ones.
+pub fn Contour.loops_around(self, z: Complex) -> Int {
+  (@pieces.sum(part => part.angle_around(z)) / tau).round().to_int()
+    else panic("the point isn't on the contour")
 }

@@ -63,3 +63,52 @@ test "a contour may touch the window's edge, but not leave it" {
 test "a value that has lost its digits doesn't pass for one in the window" {
   expect not parse("polygon(0, i, {each("tan(pi/2)", "3 + 1e16 sin(pi)")})").fits(square)
 }
+
+test "a round contour loops once around just the points inside it" (re: i8, im: i8) {
+  // Some of these are on the line between an arc's ends.
+  offset = Complex(F64(re % 12), F64(im % 12)) / 8
+  z = offset + Complex(0.5, -1)
+  (whole, half) = (parse("circle(0.5 - i, 1)"), parse("semicircle(0.5 - i, 1)"))
+  expect whole.passes_within(0, z) == (offset.abs() == 1)
+  if offset.abs() == 1 { return }
+  expect whole.loops_around(z) == if offset.abs() < 1 { 1 } else { 0 }
+  expect half.passes_within(0, z) == (offset.im == 0 and offset.abs() < 1)
+  if half.passes_within(0, z) { return }
+  expect half.loops_around(z) == if offset.abs() < 1 and offset.im > 0 { 1 } else { 0 }
+}
+
+test "a point that's a hair from a circle is on the right side of it" (degrees: u16) {
+  way = Complex.polar(1, F64(degrees).to_radians())
+  expect parse("circle(0, 1)").loops_around(way * (1 - 1e-12)) == 1
+  expect parse("circle(0, 1)").loops_around(way * (1 + 1e-12)) == 0
+}
+
+test "a polygon's loops are its crossings of a ray, up less down" (places: [(i8, i8); 9]) {
+  path = polygon(places.map(((re, im)) => Complex(F64(re), F64(im))))
+  z = Complex(pi / 10, F64(0.5).sqrt())
+  var crossings = 0
+  for edge in path.pieces {
+    share = (z.im - edge.from.im) / (edge.to.im - edge.from.im)
+    if 0 < share < 1 and edge.at(share).re > z.re {
+      crossings += if edge.to.im > edge.from.im { 1 } else { -1 }
+    }
+  }
+
+  expect path.loops_around(z) == crossings
+}
+
+test "a polygon may go around twice, or go back the way it came" {
+  expect parse("polygon(1, -i, -1+i, 1, -i, -1+i)").loops_around(complex.zero) == -2
+  expect parse("polygon(1, i, -1-i, 1, -1-i, i)").loops_around(complex.zero) == 0
+}
+
+test "a contour meets a box that it touches or crosses, and not one that's inside it" {
+  unit = parse("circle(0, 1)")
+  expect unit.meets(Rect { left: 1, right: 2, bottom: -1, top: 1 })
+  expect unit.meets(Rect { left: 0.6, right: 1, bottom: 0.8, top: 1 })
+  expect unit.meets(Rect { left: -2, right: 2, bottom: 0.3, top: 0.3 }) and unit.meets(square)
+  expect not unit.meets(Rect { left: 0.6 + 1e-12, right: 1, bottom: 0.8, top: 1 })
+  expect not unit.meets(Rect.square_around(complex.zero, 0.7))
+  expect parse("polygon(0, 0, 0)").meets(square)
+  expect not parse("polygon(0, 1, i)").meets(Rect { ..square, top: -1e-12 })
+}

@@ -1,4 +1,5 @@
 // A piece of a path, which is a straight line or an arc.
+import math { tau }
 import ./complex { Complex }
 import ./plane { Rect }
 
@@ -57,6 +58,20 @@ pub fn Piece.distance_to(self, z: Complex) -> F64 {
   }
 
   min((z - @from).abs(), (z - @to).abs())
+}
+
+pub fn Piece.meets(self, rect: Rect, blur: F64) -> Bool {
+  if not @bounds().touches(rect.widened(blur)) { return false }
+  @length() <= blur or @cut().any(part => part.meets(rect, blur))
+}
+
+// The angle that it sweeps out as seen from z, which isn't on it.
+pub fn Piece.angle_around(self, z: Complex) -> F64 {
+  angle = ((@to - z) / (@from - z)).arg()
+
+  // From inside its circle, an arc only ever goes counterclockwise.
+  is_inside = @bend != 0 and (z - @center()).abs() < (@from - @center()).abs()
+  if is_inside and angle < 0 { angle + tau } else { angle }
 }
 
 // The center of an arc's circle.
