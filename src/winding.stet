@@ -1,7 +1,8 @@
-// Walks around a box, and counts the turns that the hue makes.
+// Walks around a box or along a contour, and counts the turns that the hue makes.
 import ./complex { Complex }
 import ./estimate
 import ./formula { Formula }
+import ./piece { Piece }
 import ./plane { Rect }
 
 // Why a box's count can't be trusted.
@@ -82,20 +83,94 @@ fn quarters_around(function: Formula, box: Rect) -> Int {
   walk.along(a, b) + walk.along(b, c) + walk.along(c, d) + walk.along(d, a)
 }
 
-// Returns the quarter turns along a straight line, which it halves until each piece is smooth.
-fn Walk.along(edit self, from: Sample, to: Sample) -> Int {
+// Counts the turns along the stretches of a closed path, or fails with a Doubt. It steps over a
+// removable singularity, and could take a zero for one, so no known point may be on the path.
+pub fn turns_along(function: Formula, stretches: [Piece], blur: F64) -> Int {
+  quarters_along(function, stretches, blur) / 4
+}
+
+fn quarters_along(function: Formula, stretches: [Piece], blur: F64) -> Int {
+  require not stretches.is_empty()
+
+  // The count is a whole number of turns, with nothing to round off.
+  claim if succeeds { result % 4 == 0 }
+
+  start = first_sample(function, stretches[0], blur)
+  var from = start, quarters = 0
+  for at, stretch in stretches {
+    invariant (start.quadrant() + quarters).floor_mod(4) == from.quadrant()
+    invariant if at == stretches.size { from.quadrant() == start.quadrant() }
+
+    to = if stretches.get(at + 1) is some(next) {
+      first_sample(function, next, blur)
+    } else {
+      start
+    }
+
+    var walk = Walk { function, blur }
+    quarters += walk.past_blind_spots(from, to, stretch.bend)
+    from = to
+  }
+
+  quarters
+}
+
+// Where else to look along a stretch, if the hue can't be seen at the usual place.
+const other_shares = [0.3, 0.7, 0.1, 0.9]
+
+fn first_sample(function: Formula, stretch: Piece, blur: F64) -> Sample {
+  sample(function, stretch.from, blur) catch doubt {
+    (sample_inside(function, stretch, blur) else fail doubt).0
+  }
+}
+
+// Returns a sample, and the share of the stretch that comes before it.
+fn sample_inside(function: Formula, stretch: Piece, blur: F64) -> (Sample, F64)? {
+  if stretch.length() <= blur { return none }
+  for share in other_shares {
+    return (sample(function, stretch.at(share), blur) catch _ { continue }, share)
+  }
+
+  none
+}
+
+// Closes in on each blind spot from both sides, and steps over it if they have much the same value.
+fn Walk.past_blind_spots(edit self, from: Sample, to: Sample, bend: F64) -> Int {
+  claim if succeeds { (from.quadrant() + result).floor_mod(4) == to.quadrant() }
+
+  @along(from, to, bend) catch doubt {
+    if not doubt.is_blind_spot() { fail doubt }
+    stretch = Piece { from: from.z, to: to.z, bend }
+    if sample_inside(@function, stretch, @blur) is some((between, share)) {
+      return @past_blind_spots(from, between, bend * share)
+        + @past_blind_spots(between, to, bend * (1 - share))
+    }
+
+    if not is_short_step(to.value / from.value) { fail doubt }
+    quarters_between(from, to)
+  }
+}
+
+// Returns the quarter turns along a line or an arc, which it halves until each piece is smooth.
+fn Walk.along(edit self, from: Sample, to: Sample, bend: F64 = 0) -> Int {
   claim if succeeds { (from.quadrant() + result).floor_mod(4) == to.quadrant() }
   claim if Walk.along failed :jump { fails :jump }
 
   if @strides >= most_strides { fail Doubt.crowded }
   @strides += 1
-  middle = sample(@function, (from.z + to.z) / 2, @blur)
+  halfway = if bend == 0 {
+    (from.z + to.z) / 2
+  } else {
+    Piece { from: from.z, to: to.z, bend }.at(0.5)
+  }
+
+  middle = sample(@function, halfway, @blur)
   if @is_smooth(from, middle, to) {
     return quarters_between(from, middle) + quarters_between(middle, to)
   }
 
   if (to.z - from.z).abs() <= @blur { fail Doubt.jump }
-  @along(from, middle) + @along(middle, to)
+  @along(from, middle, bend / 2) + @along(middle, to, bend / 2)
 }
 
 // Whether both halves of a stride multiply the value by nearly the same factor, which is near 1.

@@ -1,3 +1,4 @@
+import ./contour
 import ./parser
 
 const box = Rect { left: -1, right: 1, bottom: -1, top: 1 }
@@ -52,4 +53,26 @@ test "the count is the zeros inside less the poles inside" (factors: [Factor; 4]
   }
 
   expect turns(text) == expected
+}
+
+fn turns_on(shape: Str, text: Str) -> Int {
+  path = contour.parse(shape)
+  turns_along(parser.parse(text), path.pieces, path.blur)
+}
+
+test "a walk along a contour follows its direction and its arcs" {
+  expect turns_on("circle(0, 1)", "z^3") == 3 and turns_on("circle(0, 1)", "conj(z)") == -1
+  expect turns_on("polygon(1, -i, -1+i)", "z exp(1/z)") == -1
+  expect turns_on("semicircle(0, 1)", "(z - 0.999999e^i)/(z - 1.000001e^(2i))") == 1
+}
+
+test "a walk along a contour steps over a removable singularity" {
+  shape = each("semicircle(0, 2)", "circle(i, 1)", "polygon(0, 1+2i, -1+2i)")
+  removable = each("sin(z)/z", "(cos(z) - 1 + z^2/2)/z^4", "exp(100iz) z/z")
+  expect turns_on(shape, "{removable}/(z - i)") == -1
+}
+
+test "a walk along a contour doesn't step over a jump, or a change of sign" {
+  expect turns_on("circle(0, 1)", "sqrt(z)") fails :jump
+  expect turns_on("semicircle(0, 1)", each("z", "z/abs(z)", "z - z")) fails Doubt(_)
 }
