@@ -19,11 +19,16 @@ pub fn of(function: Formula, z: Complex, blur: F64) -> Estimate? {
   }
 
   if not step.value.is_finite() { return none }
-  rounding = 2 * F64.epsilon() * step.value.abs() + F64.smallest_normal()
-  Estimate { value: step.value, error: step.error + rounding }
+  step.rounded()
 }
 
-fn operate(operator: Operator, left: Estimate, right: Estimate) -> Estimate {
+// Adds what the step that made this value may itself have lost.
+pub fn Estimate.rounded(self) -> Estimate {
+  rounding = 2 * F64.epsilon() * @value.abs() + F64.smallest_normal()
+  Estimate { value: @value, error: @error + rounding }
+}
+
+pub fn operate(operator: Operator, left: Estimate, right: Estimate) -> Estimate {
   value = operator.apply(left.value, right.value)
   error = match operator {
     :plus | :minus => left.error + right.error
@@ -39,14 +44,14 @@ fn operate(operator: Operator, left: Estimate, right: Estimate) -> Estimate {
   Estimate { value, error }
 }
 
-fn raise(base: Estimate, exponent: i32) -> Estimate {
+pub fn raise(base: Estimate, exponent: i32) -> Estimate {
   size = base.value.abs()
   worst = if exponent < 0 { max(size - base.error, 0) } else { size + base.error }
   error = worst.powi(exponent) * (F64(exponent).abs() * base.error / worst)
   Estimate { value: base.value.whole_power(exponent), error }
 }
 
-fn apply(function: Function, argument: Estimate) -> Estimate {
+pub fn apply(function: Function, argument: Estimate) -> Estimate {
   value = function.apply(argument.value)
   Estimate { value, error: slope(function, argument.value, value) * argument.error }
 }

@@ -55,7 +55,7 @@ pub fn call(function: Function, take argument: Formula) -> Formula {
   if is_constant { applied.as_constant() } else { applied }
 }
 
-table cut_of(function: Function) -> Cut? {
+pub table cut_of(function: Function) -> Cut? {
   :log or :sqrt or :arg                 => :below_zero
   :asin or :acos                        => :beyond_one
   :atan                                 => :beyond_i

@@ -2,6 +2,7 @@
 import math { tau }
 import ./complex { Complex }
 import ./estimate { Estimate }
+import ./features
 import ./formula { Formula }
 import ./piece { Piece }
 
@@ -41,7 +42,7 @@ fn Sum.over_all(edit self, pieces: [Piece]) -> Estimate? {
 
 fn Sum.over(edit self, part: Piece) -> Estimate? {
   if part.length() <= @blur { return @over_speck(part) }
-  if @agreed(part) is some(found) { return found }
+  if not features.may_hide_in(@function, part) and @agreed(part) is some(found) { return found }
   if @cuts >= most_cuts { return none }
   @cuts += 1
   @over_all(part.cut())

@@ -56,3 +56,34 @@ test "a removable singularity anywhere on the path spoils nothing" (place: u8) {
 test "there's no integral of values that are undefined" {
   expect around("circle(0, 1)", each("z/0", "exp(1000z)")) is none
 }
+
+// Each of these is next to a corner, or narrow, so that no sample falls on it.
+test "a small jump counts, wherever it is" {
+  depth = F64.from_decimal(1, each(-8..0))
+  shape = "polygon(-2 - {depth}i, -1 - {depth}i, -1 + i, -2 + i)"
+  expect is_true(around(shape, "1 + 1e-4 log(z)"), 0, -1e-4 * tau)
+  expect is_true(around(shape, "1 + 1e-4 atan(2i z)"), 1e-4 * pi, 0)
+  expect is_true(around(shape, "1 + 1e-4 z^0.5"), 0, -4e-4 / 3 * (F64(8).sqrt() - 1))
+}
+
+test "a crease counts, wherever it is" {
+  at = F64.from_decimal(1, each(-5..0))
+  crease = each("abs(re(z) - {at})", "sqrt((re(z) - {at})^2)")
+  expect is_true(around("polygon(0, 1, 1+i, i)", "{crease} im(z)"), at - at * at - 0.5, 0.5 - at)
+}
+
+test "a narrow spike counts" {
+  (spike, area) = each(
+    ("exp(-1e10 (re(z) - 0.3)^2)", 1e-5 * pi.sqrt()),
+    ("1e-22/((re(z) - 0.3)^4 + 1e-20)", 1e-7 * pi / F64(2).sqrt()),
+    ("tanh(1e7 (re(z) - 0.3)) - tanh(1e7 (re(z) - 0.30001))", 2e-5),
+    ("re(z)^100000 (1 - re(z)) * 100002", 1 / 100001.0),
+  )
+
+  expect is_true(around("polygon(0, 1, 1+i, i)", "1 + ({spike}) im(z)"), -area, 0, 1e-9)
+}
+
+test "a pole or a cut that the formula cancels spoils nothing" {
+  text = each("sin(sqrt(z))/sqrt(z)", "gamma(z) - 1/z", "tan(z + pi/2) + 1/z", "log(1 + z)/z")
+  expect is_true(around(each("semicircle(0, 0.5)", "circle(0.25i, 0.25)"), text), 0, 0)
+}

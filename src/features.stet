@@ -1,0 +1,106 @@
+// A small jump, a crease or a narrow spike can fall between an integral's samples. But the formula
+// shows where they come from: the argument of a logarithm that crosses its cut, say, or that of an
+// exponential that moves a long way.
+import math { pi }
+import ./complex { Complex }
+import ./cuts { Cut }
+import ./estimate { Estimate }
+import ./formula { Formula, Function }
+import ./piece { Piece }
+
+const highest_mild_power = 16
+
+// The values that part of a formula takes along a piece. Any that are undefined aren't finite.
+type Track = List<Estimate>
+
+// This leaves out the poles of analytic parts, which are the search's to find.
+pub fn may_hide_in(function: Formula, part: Piece) -> Bool {
+  places = [part.from, part.at(0.27), part.at(0.5), part.at(0.76), part.to]
+  follow(function, places) is none
+}
+
+// Returns none if any step could make a feature between these places.
+fn follow(function: Formula, places: [Complex]) -> Track? {
+  track: Track = match function {
+    :z => places.map(z => Estimate { value: z, error: 0 })
+    :constant(value, error) => List.filled(places.size, Estimate { value, error })
+    :binary(operator, left, right) => {
+      (lefts, rights) = (try follow(left, places), try follow(right, places))
+      if operator == :over and is_rough(:abs, rights) and not right.is_analytic() { return none }
+      if operator == :power and is_rough_power(lefts, rights) { return none }
+      List.filled_by(places.size, at => estimate.operate(operator, lefts[at], rights[at]))
+    }
+    :whole_power(base, exponent) => {
+      bases = try follow(base, places)
+      if exponent < 0 and is_rough(:abs, bases) and not base.is_analytic() { return none }
+      if is_rough_whole_power(bases, exponent) { return none }
+      bases.map(found => estimate.raise(found, exponent))
+    }
+    :call(called, argument) => {
+      arguments = try follow(argument, places)
+      has_poles = called is :tan | :tanh | :gamma
+      if is_rough(called, arguments) and not (has_poles and argument.is_analytic()) { return none }
+      arguments.map(found => estimate.apply(called, found))
+    }
+  }
+
+  track.map(step => step.rounded())
+}
+
+fn is_rough(function: Function, arguments: Track) -> Bool {
+  outruns(arguments, z => room(function, z))
+    or (formula.cut_of(function) is some(cut) and may_cross(cut, arguments))
+}
+
+fn is_rough_power(bases: Track, exponents: Track) -> Bool {
+  is_rough(:log, bases) or is_rough(:exp, logarithms(bases, exponents))
+}
+
+fn is_rough_whole_power(bases: Track, exponent: i32) -> Bool {
+  if Int(exponent).abs() <= highest_mild_power { return false }
+  exponents = List.filled(bases.size, Estimate { value: Complex(F64(exponent), 0), error: 0 })
+  is_rough(:exp, logarithms(bases.map(base => estimate.apply(:abs, base)), exponents))
+}
+
+fn logarithms(bases: Track, exponents: Track) -> Track {
+  List.filled_by(bases.size, at => {
+    estimate.operate(:times, exponents[at], estimate.apply(:log, bases[at]))
+  })
+}
+
+// Whether any value moves farther than its room, by more than rounding explains.
+fn outruns(track: Track, room_at: fn(Complex) -> F64) -> Bool {
+  track.any(from => {
+    limit = room_at(from.value) + from.error
+    track.any(to => (to.value - from.value).abs() > limit + to.error)
+  })
+}
+
+// How far the function's argument can move from z before anything sudden happens, cuts aside.
+fn room(function: Function, z: Complex) -> F64 {
+  match function {
+    :exp => 8 + max(-z.re, 0) / 2  // Far to the left, it's next to nothing all around.
+    :sin | :cos | :sinh | :cosh => 8
+    :log | :sqrt | :arg | :abs => z.abs()
+    :tan => (z.re.floor_mod(pi) - pi / 2).hypot(z.im)
+    :tanh => (z.im.floor_mod(pi) - pi / 2).hypot(z.re)
+    :asin | :acos => (z.re.abs() - 1).hypot(z.im)
+    :atan => (z.im.abs() - 1).hypot(z.re)
+    :gamma => min((z.re - min(z.re.round(), 0)).hypot(z.im), 8)
+    :conj | :re | :im => F64.infinity()
+  }
+}
+
+fn may_cross(cut: Cut, track: Track) -> Bool {
+  // With its cut turned onto the real axis, a value's height is its distance from that.
+  turned = track.map(found => {
+    if cut == :beyond_i { Estimate { ..found, value: complex.i * found.value } } else { found }
+  })
+
+  heights = turned.map(found => Estimate { ..found, value: Complex(0, found.value.im) })
+  turned.any(found => if cut == :below_zero {
+    found.value.re < 0
+  } else {
+    found.value.re.abs() > 1
+  }) and outruns(heights, height => height.abs())
+}
