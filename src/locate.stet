@@ -48,7 +48,7 @@ const cut_places = [
 ]
 
 // A function to search, with the hazards that are worked out once for all of its boxes.
-pub type Target { pub readonly function: Formula, hazards: List<Formula> }
+pub type Target { pub readonly function: Formula, pub readonly hazards: List<Formula> }
 
 pub fn Target.new(function: Formula) -> Target {
   Target { function, hazards: hazards.of(function) }

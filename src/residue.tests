@@ -1,0 +1,47 @@
+import math { pi }
+import ./parser
+
+// Looks for the pole as the search of a window would, in a box that has no other.
+fn residue_of(text: Str, place: Complex, reach: F64 = 1e-4) -> Estimate? {
+  target = Target(parser.parse(text))
+  box = Rect.square_around(place + Complex(0.137, 0.291) * reach, reach)
+  [pole] = locate.points_in(target, box, 4e-10) else panic("expected one point of {text}")
+  at(target, pole)
+}
+
+// Whether the error covers the truth, and is no more than `most_error`.
+fn is_true(found: Estimate?, re: F64, im: F64, most_error: F64 = 1e-9) -> Bool {
+  found is some(sum) and (sum.value - Complex(re, im)).abs() <= sum.error <= most_error
+}
+
+type Order = Int where 1 <= it <= 12
+
+test "the residue of exp(z)/(z - a)^n is a term of exp's series" (re: i8, im: i8, order: Order) {
+  place = Complex(F64(re), F64(im)) / 70
+  term = place.exp() / F64(order).gamma()
+  found = residue_of("exp(z)/(z - ({place.re} + {place.im}i))^{order}", place)
+  expect is_true(found, term.re, term.im)
+}
+
+test "a residue is right where the divisor cancels, or has a cut that closes" {
+  expect is_true(residue_of("z^2/(z^3 - 3z^2 + 3z - 1)", complex.one, 0.01), 1, 0)
+  expect is_true(residue_of("1/(z - sin(z))", complex.zero), 0.3, 0)
+  expect is_true(residue_of("1/z + z^2/(1 - cos(z))", complex.zero), 1, 0)
+  expect is_true(residue_of("1/cosh(sqrt(z))", Complex(-pi * pi / 4, 0)), pi, 0)
+  expect is_true(residue_of("gamma(z)", Complex(-3, 0)), -1 / 6.0, 0)
+}
+
+test "a residue takes in nothing of a neighbor's, even one that's too faint to list" {
+  expect is_true(residue_of("1/(z (z - 0.001))", complex.zero), -1000, 0)
+  expect is_true(residue_of("1/z^20 + 1/(z - 0.05)", complex.zero), 0, 0, 1e20)
+  expect is_true(residue_of("1/z^8 + sqrt(z + 0.3)", complex.zero), 0, 0)
+}
+
+test "a residue takes in nothing of a cut that passes by" {
+  place = Complex(-1, 0.05)
+  term = complex.one / (place * place * -2)
+  expect is_true(residue_of("log(z)/(z + 1 - 0.05i)^3", place), term.re, term.im)
+
+  found = residue_of("1/(z + 1 - 0.3i)^{each(2..30 )} + log(z)", Complex(-1, 0.3))
+  expect found is none or is_true(found, 0, 0, 1e6)
+}
