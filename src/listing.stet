@@ -1,5 +1,6 @@
 // The list of what was found, as text.
 import unicode
+import ./complex { Complex }
 import ./locate { Kind, Point }
 import ./plane { Rect }
 import ./survey { Area, Findings }
@@ -41,17 +42,20 @@ fn section(headings: Str, rows: [List<Text>]) -> Text {
 
 // A place is rounded to eight digits of the window. Its box is usually much smaller than that, so
 // points that mirror each other get the same digits.
-fn point_row(point: Point, window: Rect) -> List<Text> {
+pub fn place_and_within(point: Point, window: Rect) -> (Complex, F64) {
   exponent = plane.leading_exponent(window.longer_side()) - 8
   error = point.box.diagonal() + 0.75 * F64.from_decimal(1, exponent)
-  [
-    point.kind.name,
-    "{point.order()}",
-    if point.turns > 0 { "+{point.turns}" } else { "{point.turns}" },
-    "{plane.round_at(point.place.re, exponent)}",
-    "{plane.round_at(point.place.im, exponent)}",
-    "{plane.simplest_between(error, 2 * error)}",
-  ]
+  (re, im) = (plane.round_at(point.place.re, exponent), plane.round_at(point.place.im, exponent))
+  (Complex(re, im), plane.simplest_between(error, 2 * error))
+}
+
+fn point_row(point: Point, window: Rect) -> List<Text> {
+  (place, within) = place_and_within(point, window)
+  [point.kind.name, "{point.order()}", signed(point.turns), "{place.re}", "{place.im}", "{within}"]
+}
+
+pub fn signed(count: Int) -> Text {
+  if count > 0 { "+{count}" } else { "{count}" }
 }
 
 // The edges are rounded inward, so that they can't take in a point that's listed.

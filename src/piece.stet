@@ -48,6 +48,13 @@ pub fn Piece.cut_shorter_than(self, longest: F64) -> List<Piece> {
   @cut().flat_map(part => part.cut_shorter_than(longest))
 }
 
+// Cuts it until no part is longer than its distance from any of these places.
+pub fn Piece.cut_near(self, places: [Complex], blur: F64) -> List<Piece> {
+  near = places.filter(place => @distance_to(place) < @length())
+  if near.is_empty() or @length() <= blur { return [self] }
+  @cut().flat_map(part => part.cut_near(near, blur))
+}
+
 pub fn Piece.distance_to(self, z: Complex) -> F64 {
   if @bend == 0 {
     along = (z - @from) / (@to - @from)
