@@ -35,7 +35,7 @@ fn tally(points: [Point], kind: Kind) -> Text {
   }
 }
 
-fn section(headings: Str, rows: [List<Text>]) -> Text {
+pub fn section(headings: Str, rows: [List<Text>]) -> Text {
   heading: List<Text> = headings.words().map(word => "{word}")
   "\n{unicode.format_table([heading] + rows, [])}"
 }

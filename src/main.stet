@@ -10,8 +10,10 @@ import ./outline
 import ./parser
 import ./picture { Picture }
 import ./plane
+import ./report
 import ./survey { Findings }
 import ./svg
+import ./theorems { Measures }
 
 // Paints a function of z, with hue for direction and brightness for size, and lists its zeros and
 // poles.
@@ -88,13 +90,13 @@ fn render(
   formula: Str,
   take painted: Picture,
   findings: Findings,
-  path: Contour?,
+  measures: Measures?,
 ) -> List<u8> {
   marks.hatch(edit painted, findings.uncertain)
   match format {
-    :svg => svg.page(formula, painted, findings, path).into_bytes()
+    :svg => svg.page(formula, painted, findings, measures).into_bytes()
     :ppm => {
-      if path is some(drawn) { outline.draw(edit painted, drawn) }
+      if measures is some(measured) { outline.draw(edit painted, measured.path) }
       marks.draw_markers(edit painted, findings.points)
       painted.ppm()
     }
@@ -175,9 +177,16 @@ fn main() -> u8 {
   }
 
   findings = survey.search(function, window)
+  var measures: Measures? = none
+  if path is some(given) {
+    measures = theorems.measure(function, given, findings, window)
+  }
+
   painted = picture.paint(function, picture.View(window, options.size), options.bands)
-  contents = render(format, formula, painted, findings, path)
+  contents = render(format, formula, painted, findings, measures)
   io.save(options.out.path(), contents) catch e { return io.report(1, "colorwheel: {e}") }
-  io.write_stdout(listing.text(findings, window)) catch e { return io.report(1, "colorwheel: {e}") }
+  var output = listing.text(findings, window)
+  if measures is some(measured) { output.add("\n{report.text(measured, window)}") }
+  io.write_stdout(output) catch e { return io.report(1, "colorwheel: {e}") }
   0
 }

@@ -3,7 +3,6 @@ import codec
 import markup
 import ./color
 import ./complex { Complex }
-import ./contour { Contour }
 import ./listing
 import ./locate { Kind }
 import ./marks { Marker }
@@ -11,7 +10,9 @@ import ./outline { Stroke }
 import ./picture { Picture, View }
 import ./plane { Rect }
 import ./png
+import ./report
 import ./survey { Findings }
+import ./theorems { Measures }
 
 // The page is laid out around a plot of this size, and then scaled to the picture's own.
 const plot_size = 800
@@ -19,11 +20,11 @@ const top_margin = 76
 const bottom_margin = 44
 const key_width = 190
 const key_height = 360
-const key_row_height = 34
-const digit_width = 8  // Roughly, in a tick's label.
+const contour_height = 44  // For its two lines below the plot, or its row in the key.
+const digit_width = 8      // Roughly, in a tick's label.
 
 // The picture should have its stripes already, but no contour or markers.
-pub fn page(formula: Str, painted: Picture, findings: Findings, path: Contour?) -> Text {
+pub fn page(formula: Str, painted: Picture, findings: Findings, measures: Measures?) -> Text {
   plot = View(painted.view.window, plot_size)
   window = plot.window
   im_ticks = ticks(window.bottom, window.top, plot.height / 48)
@@ -32,13 +33,13 @@ pub fn page(formula: Str, painted: Picture, findings: Findings, path: Contour?) 
   re_ticks = ticks(window.left, window.right, plot.width / re_room)
 
   width = left_margin + max(plot.width + key_width, 520)
-  contour_room = if path is none { 0 } else { key_row_height }
+  contour_room = if measures is none { 0 } else { contour_height }
   height = top_margin + max(plot.height, key_height) + bottom_margin + contour_room
   scale = F64(max(painted.view.width, painted.view.height)) / plot_size
   title = "f(z) = {formula}"
   title_size = min(22.0, 1.6 * F64(width - left_margin) / F64(title.size))
   markers = marks.markers(plot, findings.points).map(marker => marker_shape(marker))
-  contour: Html = if path is some(drawn) { contour_parts(plot, drawn) } else { "" }
+  contour: Html = if measures is some(measured) { contour_parts(plot, measured) } else { "" }
   document: Html = """
     <svg xmlns="http://www.w3.org/2000/svg" viewBox="0 0 {width} {height}" width="{short(F64(width) * scale)}" height="{short(F64(height) * scale)}" font-family="sans-serif" font-size="13" fill="#222">
     <title>{title}</title>
@@ -118,12 +119,14 @@ fn marker_shape(marker: Marker) -> Html {
     """
 }
 
-// The contour, and its row at the foot of the key.
-fn contour_parts(plot: View, path: Contour) -> Html {
+// The contour, its turns and integral, and its row at the foot of the key.
+fn contour_parts(plot: View, measures: Measures) -> Html {
   tip = Complex(17, 0)
   sample: List<Stroke> = [[Complex(2, 0), Complex(24, 0)], outline.arrowhead(tip, Complex(9, 0))]
   """
-    <g id="contour">{contour_shape(outline.strokes(plot, path))}</g>
+    <g id="contour">{contour_shape(outline.strokes(plot, measures.path))}</g>
+    <text y="{plot.height + 50}">{report.turns_line(measures)}</text>
+    <text y="{plot.height + 70}">{report.integral_line(measures)}</text>
     <g transform="translate({plot.width + 30} 364)">{contour_shape(sample)}<text x="34" y="5">contour</text></g>
 
     """

@@ -24,6 +24,7 @@ pub type Reading<T> = number(T) | meets(Obstacle) | uncertain
 pub data Inside { point: Point, loops: Int }
 
 pub type Measures {
+  pub readonly path: Contour,
   pub readonly turns: Reading<Int>,
   pub readonly integral: Reading<Estimate>,
   pub readonly inside: List<Inside>,
@@ -77,6 +78,7 @@ pub fn measure(function: Formula, path: Contour, findings: Findings, window: Rec
   })
 
   Measures {
+    path,
     turns,
     integral: sum,
     inside,
