@@ -41,6 +41,7 @@ fn Sum.over_all(edit self, pieces: [Piece]) -> Estimate? {
 }
 
 fn Sum.over(edit self, part: Piece) -> Estimate? {
+  if part.length() == 0 { return nothing }
   if part.length() <= @blur { return @over_speck(part) }
   if not features.may_hide_in(@function, part) and @agreed(part) is some(found) { return found }
   if @cuts >= most_cuts { return none }

@@ -107,21 +107,25 @@ fn points_inside(path: Contour, points: [Point], window: Rect) -> List<Inside> {
 }
 
 fn count_turns(function: Formula, path: Contour, points: [Point], window: Rect) -> Reading<Int> {
+  // A repeated corner makes an edge with no length, which may be all blind spot.
+  edges = path.pieces.filter(part => part.length() > window.blur())
+  if edges.is_empty() { return :number(0) }
+
   // These are a few boxes long, so that each has a part that's clear of any blind spot.
-  stretches =
-    stretches_past(path, points).flat_map(part => part.cut_shorter_than(window.longer_side() / 16))
+  longest = window.longer_side() / 16
+  stretches = cut_near(edges, points, path.blur).flat_map(part => part.cut_shorter_than(longest))
   :number(winding.turns_along(function, stretches, path.blur) catch _ { return :uncertain })
 }
 
 fn integrate(function: Formula, path: Contour, points: [Point]) -> Reading<Estimate> {
   poles = points.filter(point => point.kind == :pole)
-  if_trusted(integral.along(function, stretches_past(path, poles), path.blur))
+  if_trusted(integral.along(function, cut_near(path.pieces, poles, path.blur), path.blur))
 }
 
 // Two points that the contour passes between can cancel from afar, so it's cut finely near each.
-fn stretches_past(path: Contour, points: [Point]) -> List<Piece> {
+fn cut_near(pieces: [Piece], points: [Point], blur: F64) -> List<Piece> {
   places = points.map(point => point.place)
-  path.pieces.flat_map(part => part.cut_near(places, path.blur))
+  pieces.flat_map(part => part.cut_near(places, blur))
 }
 
 fn residues(function: Formula, inside: [Inside]) -> List<Reading<Estimate>?> {

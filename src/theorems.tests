@@ -44,6 +44,12 @@ test "a contour that slips between two close points takes in just one of them" {
   expect is_true(spike.integral, Complex(1e-6 * tau / F64(8).sqrt(), 0))
 }
 
+test "a repeated corner on a removable singularity spoils nothing" {
+  shape = each("polygon(0, 1, i, 0)", "polygon(0, 1e-20, 1, i)", "polygon(0, 0, 0)")
+  found = measures_of("sin(z)/z", shape)
+  expect found.turns == :number(0) and is_true(found.integral, complex.zero)
+}
+
 test "turns that the list can't account for are pointed out" {
   found = measure(:z, contour.parse("circle(0, 1)"), Findings { points: [], uncertain: [] }, strip)
   expect found.turns == :number(1) and found.may_miss_points
