@@ -6,6 +6,7 @@ import ./features
 import ./formula { Formula }
 import ./piece { Piece }
 
+pub const small_error = 1e-11  // This is well below the last digit that's printed.
 const most_cuts = 200_000  // An integral that needs more is given up.
 const ring_size = 16  // How many values stand in for one that's beside a removable singularity.
 
@@ -46,7 +47,18 @@ fn Sum.over(edit self, part: Piece) -> Estimate? {
   if not features.may_hide_in(@function, part) and @agreed(part) is some(found) { return found }
   if @cuts >= most_cuts { return none }
   @cuts += 1
-  @over_all(part.cut())
+  fine = try @over_all(part.cut())
+
+  // Closing in on a feature only finds noise if it's a removable singularity too.
+  if fine.error > small_error and @agreed(part) is some(coarse) and improves_on(coarse, fine) {
+    return coarse
+  }
+
+  fine
+}
+
+fn improves_on(better: Estimate, worse: Estimate) -> Bool {
+  16 * better.error + (better.value - worse.value).abs() < worse.error
 }
 
 // A piece that's too short to cut may have a jump in it, so all that it could add counts as error.

@@ -87,3 +87,10 @@ test "a pole or a cut that the formula cancels spoils nothing" {
   text = each("sin(sqrt(z))/sqrt(z)", "gamma(z) - 1/z", "tan(z + pi/2) + 1/z", "log(1 + z)/z")
   expect is_true(around(each("semicircle(0, 0.5)", "circle(0.25i, 0.25)"), text), 0, 0)
 }
+
+test "a removable singularity spoils nothing, even where a part has a branch point or a crease" {
+  expect is_true(around("semicircle(0, 2)", "(cos(sqrt(z)) - 1 + z/2)/z^2"), 0, 0)
+
+  // This value comes from mpmath.
+  expect is_true(around("semicircle(0, 2)", "(1 - cos(abs(z)))/abs(z)^2"), 0.378532280511105, 0)
+}

@@ -10,14 +10,13 @@ import ./locate { Point, Target }
 import ./plane { Rect }
 import ./winding
 
-const small_enough = 1e-11  // An error that's well below the last digit that's printed.
 const most_stalls = 4  // How many circles in a row may do no better, as errors don't fall evenly.
 
 // The function has to be analytic. Returns none if no number can be trusted.
 pub fn at(target: Target, pole: Point) -> Estimate? {
   var best = try inside(target.function, contour.polygon(pole.box.corners()))
   var counts = hazard_counts(target, pole.box), radius = pole.box.diagonal(), stalls = 0
-  while best.error > small_enough and stalls < most_stalls {
+  while best.error > integral.small_error and stalls < most_stalls {
     // The hazards also show what isn't listed, as it's past the window's edge or too faint.
     wider = hazard_counts(target, Rect.square_around(pole.box.center(), radius))
     if any at, count in counts { count is not none and wider[at] != count } { break }
