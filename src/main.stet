@@ -148,6 +148,29 @@ fn main() -> u8 {
     last survey.search returned found and identical(listed, found)
   }
 
+  // The contour that was read is the one that's measured, drawn and reported on.
+  claim theorems.measure.calls.size <= 1
+  claim before theorems.measure(measured, along, listed, shown) {
+    last parser.parse returned parsed
+      and identical(measured, parsed)
+      and last contour.parse returned asked
+      and identical(along, asked)
+      and last survey.search(_, searched) returned found
+      and identical(listed, found)
+      and identical(shown, searched)
+  }
+
+  claim before outline.strokes(view, drawn) {
+    last theorems.measure(_, along, _, shown) returned _
+      and identical(drawn, along)
+      and identical(view.window, shown)
+  }
+
+  claim before report.text { outline.strokes called }
+  claim before report.turns_line(reported) {
+    last theorems.measure returned found and identical(reported, found)
+  }
+
   words = typed_words()
   options = read_options(words) catch e { return cli.report(e) }
 

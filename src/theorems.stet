@@ -36,11 +36,7 @@ pub type Measures {
     @may_miss_points or along == @inside.sum(row => row.loops * row.point.turns)
   }
 
-pub fn turns_of(inside: [Inside]) -> Int {
-  claim result == inside.sum(row => row.loops * row.point.turns)
-
-  inside.sum(row => row.loops * row.point.turns)
-}
+pub fn turns_of(inside: [Inside]) -> Int { inside.sum(row => row.loops * row.point.turns) }
 
 pub fn measure(function: Formula, path: Contour, findings: Findings, window: Rect) -> Measures {
   // Nothing is counted or added up through a pole or an uncertain box, or counted through a zero.
@@ -100,10 +96,28 @@ fn first_obstacle(path: Contour, findings: Findings, window: Rect) -> Obstacle? 
 }
 
 fn points_inside(path: Contour, points: [Point], window: Rect) -> List<Inside> {
-  points
-    .filter(point => not is_on(path, point, window))
-    .map(point => Inside { point, loops: path.loops_around(point.place) })
-    .filter(row => row.loops != 0)
+  // They are just the points that it loops around and that aren't on it.
+  claim every row in result {
+    row.loops != 0
+      and row.loops == path.loops_around(row.point.place)
+      and not is_on(path, row.point, window)
+      and any point in points { identical(point, row.point) }
+  }
+
+  claim every point in points {
+    is_on(path, point, window)
+      or path.loops_around(point.place) == 0
+      or any row in result { identical(row.point, point) }
+  }
+
+  var inside = List<Inside>()
+  for point in points {
+    if is_on(path, point, window) { continue }
+    loops = path.loops_around(point.place)
+    if loops != 0 { inside.push(Inside { point, loops }) }
+  }
+
+  inside
 }
 
 fn count_turns(function: Formula, path: Contour, points: [Point], window: Rect) -> Reading<Int> {
