@@ -6,6 +6,8 @@ import colorsys
 import math
 import os
 import pathlib
+import random
+import re
 import struct
 import subprocess
 import tempfile
@@ -147,6 +149,66 @@ def the_deepest_formula_is_painted_and_a_deeper_one_is_refused():
         assert (code, files) == (2, {}) and "nested too deeply" in errors, opening
 
 
+def report(formula, shape, *options):
+    """Returns the report's first two lines, its integral and the rows of its table."""
+    arguments = [formula, "--contour", shape, "-s", "1", "-o", "a.ppm", *options]
+    code, output, errors, _ = run_alone(*arguments)
+    assert (code, errors) == (0, ""), (formula, shape)
+    lines = output[output.index("turns along") :].split("\n")
+    along, inside, integral = (line.split(": ")[1] for line in lines[:3])
+    return along, inside, integral.split(" within "), [line.split() for line in lines[5:-1]]
+
+
+def is_within(truth, number, within):
+    return abs(complex(number.replace("i", "j")) - truth) <= float(within)
+
+
+def residues_and_integrals_are_within_their_bounds_however_close_a_pole_is():
+    rng = random.Random(1)
+    for order, digits in [(1, n) for n in range(1, 8)] + [(2, 2), (2, 4), (2, 6), (3, 1), (3, 4)]:
+        for side in -1, 1:
+            pole = cmath.rect(1 + side * 10**-digits, rng.uniform(0, math.tau))
+            formula = f"exp(z)/(z - ({pole.real} + {pole.imag}i))^{order}"
+            along, inside, integral, rows = report(formula, "circle(0, 1)")
+            residue = cmath.exp(pole) / math.factorial(order - 1)
+            assert len(rows) == (side < 0) and int(along) == int(inside) == -order * len(rows)
+            assert is_within(math.tau * 1j * residue * len(rows), *integral), formula
+            assert float(integral[1]) <= max(1e-8, 10 ** (order * digits - 12)), formula
+            assert all(row[6] == "1e-8" and is_within(residue, *row[5:]) for row in rows), formula
+
+
+def both_formats_draw_one_contour_over_the_stripes_and_under_the_markers():
+    formula, shape = "log(z + 0.5)/(z - i)", "semicircle(0, 1)"
+    run(formula, "-o", "plain.ppm")
+    for name in "a.ppm", "a.svg":
+        run(formula, "--contour", shape, "-o", name)
+    plain, drawn = read_ppm("plain.ppm")[2], read_ppm("a.ppm")[2]
+    for at in range(800 * 800):
+        z = complex((at % 800 + 0.5) / 200 - 2, 2 - (at // 800 + 0.5) / 200)
+        away = abs(z - max(-1, min(z.real, 1)))
+        if z.imag > 0:
+            away = min(away, abs(abs(z) - 1))
+        from_marker = min(abs(z - 0.5), abs(z - 1j))
+        before, after = plain[3 * at : 3 * at + 3], drawn[3 * at : 3 * at + 3]
+        if away > 11 / 200 or from_marker < 8 / 200:
+            assert after == before, z
+        elif away < 0.9 / 200 and from_marker > 16 / 200:
+            assert after == WHITE, z
+    steps = tree.parse("a.svg").find(f".//{SVG}g[@id='contour']//{SVG}path").get("d")
+    for x, y in re.findall(r"(\d+)\S* (\d+)", steps.replace("L", " L").replace("M", " M")):
+        at = int(y) * 800 + int(x)
+        assert drawn[3 * at : 3 * at + 3] == WHITE or math.dist((int(x), int(y)), (400, 200)) < 16
+
+
+def the_largest_contour_is_measured_and_drawn():
+    corners = ", ".join(f"300e^({49 * k} pi i/50)" for k in range(100))
+    options = ["-w", "-300", "300", "-300", "300", "-s", "8192"]
+    along, inside, integral, rows = report("tan(z)", f"polygon({corners})", *options)
+    loops = [int(row[2]) for row in rows if row[0] == "pole" and row[5:] == ["-1", "1e-8"]]
+    assert along == inside and (len(loops), max(loops)) == (190, 49)
+    assert is_within(-math.tau * 1j * sum(loops), *integral)
+
+
 hue_is_the_direction()
 both_formats_have_the_same_pixels()
 the_picture_and_the_list_agree()
@@ -157,3 +219,6 @@ any_formula_with_a_minus_paints_as_it_does_in_parentheses()
 the_largest_picture_is_written()
 a_formula_as_long_as_a_command_line_does_not_crash()
 the_deepest_formula_is_painted_and_a_deeper_one_is_refused()
+residues_and_integrals_are_within_their_bounds_however_close_a_pole_is()
+both_formats_draw_one_contour_over_the_stripes_and_under_the_markers()
+the_largest_contour_is_measured_and_drawn()
