@@ -5,7 +5,7 @@ import math { pi }
 import ./complex { Complex }
 import ./cuts { Cut }
 import ./estimate { Estimate }
-import ./formula { Formula, Function }
+import ./formula { Formula, Function, Operator }
 import ./piece { Piece }
 
 const highest_mild_power = 16
@@ -19,32 +19,35 @@ pub fn may_hide_in(function: Formula, part: Piece) -> Bool {
   follow(function, places) is none
 }
 
-// Returns none if any step could make a feature between these places.
+// Returns none if any step could make a feature between these places. A long sum recurses once for
+// each term, so the work is left to other functions, to keep this one's frame small.
 fn follow(function: Formula, places: [Complex]) -> Track? {
-  track: Track = match function {
-    :z => places.map(z => Estimate { value: z, error: 0 })
-    :constant(value, error) => List.filled(places.size, Estimate { value, error })
-    :binary(operator, left, right) => {
-      (lefts, rights) = (try follow(left, places), try follow(right, places))
-      if operator == :over and is_rough(:abs, rights) and not right.is_analytic() { return none }
-      if operator == :power and is_rough_power(lefts, rights) { return none }
-      List.filled_by(places.size, at => estimate.operate(operator, lefts[at], rights[at]))
-    }
-    :whole_power(base, exponent) => {
-      bases = try follow(base, places)
-      if exponent < 0 and is_rough(:abs, bases) and not base.is_analytic() { return none }
-      if is_rough_whole_power(bases, exponent) { return none }
-      bases.map(found => estimate.raise(found, exponent))
-    }
-    :call(called, argument) => {
-      arguments = try follow(argument, places)
-      has_poles = called is :tan | :tanh | :gamma
-      if is_rough(called, arguments) and not (has_poles and argument.is_analytic()) { return none }
-      arguments.map(found => estimate.apply(called, found))
-    }
+  match function {
+    :z => places.map(z => Estimate { value: z, error: 0 }.rounded())
+    :constant(value, error) => List.filled(places.size, Estimate { value, error }.rounded())
+    :binary(operator, left, right) =>
+      operate(operator, try follow(left, places), try follow(right, places), right)
+    :whole_power(base, exponent) => raise(try follow(base, places), exponent, base)
+    :call(called, argument) => apply(called, try follow(argument, places), argument)
   }
+}
 
-  track.map(step => step.rounded())
+fn operate(operator: Operator, lefts: Track, rights: Track, right: Formula) -> Track? {
+  if operator == :over and is_rough(:abs, rights) and not right.is_analytic() { return none }
+  if operator == :power and is_rough_power(lefts, rights) { return none }
+  List.filled_by(lefts.size, at => estimate.operate(operator, lefts[at], rights[at]).rounded())
+}
+
+fn raise(bases: Track, exponent: i32, base: Formula) -> Track? {
+  if exponent < 0 and is_rough(:abs, bases) and not base.is_analytic() { return none }
+  if is_rough_whole_power(bases, exponent) { return none }
+  bases.map(found => estimate.raise(found, exponent).rounded())
+}
+
+fn apply(function: Function, arguments: Track, argument: Formula) -> Track? {
+  has_poles = function is :tan | :tanh | :gamma
+  if is_rough(function, arguments) and not (has_poles and argument.is_analytic()) { return none }
+  arguments.map(found => estimate.apply(function, found).rounded())
 }
 
 fn is_rough(function: Function, arguments: Track) -> Bool {

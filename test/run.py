@@ -209,6 +209,13 @@ def the_largest_contour_is_measured_and_drawn():
     assert is_within(-math.tau * 1j * sum(loops), *integral)
 
 
+def a_formula_as_long_as_a_command_line_is_integrated():
+    # This is z^120000, which is near 1 all over so small a window.
+    options = ["-w", "0.99999", "1.00001", "0", "0.00000001"]
+    found = report("z" * 120_000, "polygon(0.999999, 1.000001, 1 + 1e-8i)", *options)
+    assert found == ("0", "0", ["0", "1e-8"], [])
+
+
 hue_is_the_direction()
 both_formats_have_the_same_pixels()
 the_picture_and_the_list_agree()
@@ -222,3 +229,4 @@ the_deepest_formula_is_painted_and_a_deeper_one_is_refused()
 residues_and_integrals_are_within_their_bounds_however_close_a_pole_is()
 both_formats_draw_one_contour_over_the_stripes_and_under_the_markers()
 the_largest_contour_is_measured_and_drawn()
+a_formula_as_long_as_a_command_line_is_integrated()
