@@ -46,7 +46,7 @@ None.
 - Boxes that are uncertain because of undefined values are listed but not striped, so that the
   pixels beside a gray patch keep their colors.
 - If `-o` is given more than once, only the last name is written.
-- A marker is drawn over whatever is under it, including the undefined pixel at a pole.
+- A marker or a contour is drawn over whatever is under it, including an undefined pixel.
 - `1/e^iz` is unclear in two ways, and its message is the one about the exponent.
 - `0^0` is 1, and `arg(0)` is undefined. A value that underflows is painted as 0.
 - A window's numbers are within ±1e100. Each side is at least 1e-100, and at least a billionth of

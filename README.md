@@ -22,6 +22,7 @@ More to try:
     ./colorwheel "gamma(z)" -w -5 5 -3 3 --bands grid -o gamma.svg
     ./colorwheel "log(z^2 + 1)" -o cuts.ppm > cuts.txt
     ./colorwheel "sin(1/z)" -w -0.5 0.5 -0.25 0.25 -s 1200 -o wild.svg
+    ./colorwheel "1/(z^2+1)" --contour "semicircle(0, 2)" -o residues.svg
 
 | Option | Meaning |
 |-|-|
@@ -29,6 +30,7 @@ More to try:
 | `-w LEFT RIGHT BOTTOM TOP` | The window, which is `-2 2 -2 2` by default. |
 | `-s PIXELS` | The plot's longer side, from 1 to 8192, and 800 by default. It doesn't affect the list. |
 | `--bands size\|grid\|off` | A band for each doubling of size (the default), also one for each 30° of hue, or none. |
+| `--contour SHAPE` | A contour to draw and measure, as below. The last one given wins. |
 
 The formula may come before, between or after the options, even if it starts with a minus sign.
 The command exits with 2 for a mistake in the formula or an option, and with 1 if it can't write.
@@ -79,6 +81,51 @@ The search samples the function, so it has limits:
   separate. It can also miss zeros that don't wind, or whose turns cancel, in a dip that's too narrow
   to show from the corners of their box.
 
+## Contours
+- `circle(c, r)` runs counterclockwise.
+- `semicircle(c, r)` runs straight from c-r to c+r, and back over the top.
+- `polygon(a, b, c, ...)` visits 3 to 100 corners in order, and closes. It may run clockwise, cross
+  itself or retrace itself.
+
+Each value is a constant that's read as in a formula, such as `e^(2pi i/3)`. A radius has to be real
+and positive, and the contour has to stay in the window. It's drawn as a white line with black edges
+and arrowheads, and a report follows the list. For `1/(z^2+1)` and `semicircle(0, 2)`:
+
+```
+turns along the contour: -1
+turns of the points inside: -1
+integral: 3.14159265 within 1e-8
+
+inside  order  loops  re  im  residue  within
+pole    1      +1     0   1   -0.5i    1e-8
+```
+
+- The first line counts the hue's turns, and the third is the integral of f(z) dz. An SVG shows them
+  too. Both come from the values along the contour and not from the table, so they work for
+  `conj(z)`, and around an essential singularity. Where rounding swamps a value beside a removable
+  singularity, the integral works it out as the mean of the values around it.
+- `loops` is the contour's counterclockwise trips around a point, less its clockwise ones. The second
+  line adds up loops times turns. It ends with `(some may be missing)` if the contour meets or loops
+  around an uncertain box, or if the first line has a different number.
+- A zero has `-` for a residue. So does a pole, if the formula applies `conj`, `re`, `im`, `abs` or
+  `arg` to a part with `z`.
+- Here `within` is how far the true residue or integral may be from the printed one. It's larger
+  than 1e-8, with fewer digits, where the values are large or cancel. That starts with a contour
+  some 1e-6 from a simple pole or 1e-3 from a double one, or with poles under 1e-3 apart.
+
+A listed point that's no farther from the contour than its `within` is on it, and not inside. On a
+pole, or else on an uncertain box, the turns and the integral are `uncertain`, and say which it
+meets. On a zero, only the turns are. A removable singularity spoils nothing.
+
+Otherwise, a plain `uncertain` means one of these:
+- **Turns.** The walk along the contour met a jump that the search missed, or a stretch whose hue is
+  lost in rounding or overflow, or thousands of turns in a few boxes. A contour whose own values
+  have lost their digits can do that too.
+- **An integral or a residue.** Its error is at least 0.1, and at least a tenth of its size, as for
+  `exp(50z)` around the unit circle. Or the values are undefined or overflow along a stretch, or are
+  so wild that 200,000 cuts of the path don't tame them.
+- **A residue.** Circles of different sizes around the pole disagree, as when it's on a faint cut.
+
 ## What's proved, and what isn't
 The proofs don't rule out a panic, and only reading a formula is proved to end.
 
@@ -99,11 +146,21 @@ Proved, with where each proof stops:
 - **Markers.** The markers, the stripes and the list are made from the same search. Each point gets
   one marker, of its kind and at its place. The label is its order, and is only left out if another
   point is close by. Turning a place into pixels, and drawing, are only tested.
-- **Gray.** Before markers and stripes, each pixel's color depends only on the value at its own
+- **Gray.** Before anything is drawn over it, a pixel's color depends only on the value at its own
   center, and it's the undefined gray exactly when there's no value there. Stripes neither add that
   gray nor cover it, and a PPM's markers never add it. That a marker covers only the pixels near its
   point is only tested, and so is deciding whether there's a value. An SVG's markers are shapes,
   whose edges are up to the viewer.
+- **Contours.** A contour's pieces join up and close. The one that's read is the one that's handed
+  over to be measured and drawn, with the same formula and search as the list. That the drawing and
+  the measuring each follow it, and in its direction, is only tested. In a PPM it only makes pixels
+  black or white, and that those are near it is only tested.
+- **A contour's counts.** The walk along it counts a whole number of turns. That equals the turns of
+  the points inside, or the result says that some may be missing, as it always does if the contour
+  meets or loops around an uncertain box. The points inside are just the listed ones that it loops
+  around and that aren't on it. Meeting a pole, an uncertain box or a zero withholds the numbers as
+  described above. Working out loops and what it meets is only tested, and so is the true count: the
+  proofs would let every count be uncertain or incomplete.
 - **Formulas.** Reading one comes to an end, whatever the text is. What it's read as, and the limit
   on nesting, are only tested.
 - **Files.** The only thing that a run does with files is to save to the name that it read for `-o`.
@@ -118,4 +175,6 @@ Checked on every run:
 
 Only tested, besides: the arithmetic, the colors of values, the listed digits and `within`, telling
 zeros from poles and from other singular points, that a leading minus means what it does in
-parentheses, which side of a cut a constant takes, the list's text and the file formats.
+parentheses, which side of a cut a constant takes, the text of the list and the report, and the file
+formats. So are residues, integrals and their `within`, which rests on a generous estimate of
+rounding and not on a strict bound.
