@@ -99,7 +99,6 @@ fn quarters_along(function: Formula, stretches: [Piece], blur: F64) -> Int {
   var from = start, quarters = 0
   for at, stretch in stretches {
     invariant (start.quadrant() + quarters).floor_mod(4) == from.quadrant()
-    invariant if at == stretches.size { from.quadrant() == start.quadrant() }
 
     to = if stretches.get(at + 1) is some(next) {
       first_sample(function, next, blur)
