@@ -57,6 +57,8 @@ pub fn measure(function: Formula, path: Contour, findings: Findings, window: Rec
     }
   }
 
+  claim identical(result.inside, points_inside(path, findings.points, window))
+
   obstacle = first_obstacle(path, findings, window)
   turns: Reading<Int> = match obstacle {
     some(met) => :meets(met)
