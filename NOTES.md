@@ -1,7 +1,9 @@
 # Notes
 
 ## Open questions about the spec
-None.
+- Should `--pi` widen `within`? A part can be within 0.000001 of a multiple of π, and yet farther from
+  it than its `within`: the residue of `3.141593/z` isn't `pi` within 1e-8. Rule 12 outranks the
+  option, and `within` isn't to change, so for now such a part keeps its decimals.
 
 ## Rules that must always hold
 1. A marker stands on a real zero or pole, and its order is the whole number of turns that the hue
@@ -21,6 +23,9 @@ None.
     them is uncertain or incomplete.
 12. A printed residue or integral is within its `within` of the true one, even close to a pole.
 13. The contour that's drawn is the one that's measured, in the same direction.
+14. An SVG shows the integral just as the report writes it. `--pi` changes nothing else in either
+    picture, and nothing that's printed but the integral and the residues.
+15. A multiple of π that `--pi` writes can be typed back as a formula, and means that multiple.
 
 ## Other rules
 - A formula may use `conj`, `re`, `im`, `abs` and `arg` as well as the usual functions. With those,
@@ -62,3 +67,7 @@ None.
 - Whether a point is on a contour goes by the digits and the `within` that the list prints. The
   contour's own rounding is added to that, and counts for an uncertain box too.
 - A small residue or integral is written out, as `0.00000063i`. Its `within` is a power of ten.
+- `within` covers both parts of a number together. If it leaves room for either part's multiple of π
+  but not for both, `--pi` writes the real part's.
+- The word `--pi` is always the option. The formula that's spelled that way goes after `--`, or in
+  parentheses.
