@@ -69,5 +69,4 @@
 - A small residue or integral is written out, as `0.00000063i`. Its `within` is a power of ten.
 - `within` covers both parts of a number together. If it leaves room for either part's multiple of π
   but not for both, `--pi` writes the real part's.
-- The word `--pi` is always the option. The formula that's spelled that way goes after `--`, or in
-  parentheses.
+- `-pi` is a formula, and not a mistyped `--pi`. By rule 7, so is `--pi` itself if there's no other.

@@ -10,7 +10,7 @@ import ./outline
 import ./parser
 import ./picture { Picture }
 import ./plane
-import ./report
+import ./report { Notation }
 import ./survey { Findings }
 import ./svg
 import ./theorems { Measures }
@@ -18,12 +18,14 @@ import ./theorems { Measures }
 // Paints a function of z, with hue for direction and brightness for size, and lists its zeros and
 // poles.
 data Options {
-  formula: cli.AnyText,           // such as "(z^2 - 1)/(z^2 + i)"
+  formula: cli.AnyText?,          // such as "(z^2 - 1)/(z^2 + i)" (required)
   window: (F64, F64, F64, F64)?,  // the ranges of re and im, or else -2 2 -2 2
   out: cli.File,                  // the picture to write, ending in .svg or .ppm
   size: picture.Side = 800,       // pixels along the longer side
   bands: color.Bands = :size,     // contour bands
   contour: Text?,                 // circle(c, r), semicircle(c, r) or polygon(a, b, c, ...)
+  pi: Bool,                       // write residues and the integral as multiples of pi, like 3pi/8
+  minus_pi: Bool,                 // the formula -pi, and not short for --pi
 }
 
 Options is cli.Cli {
@@ -32,7 +34,25 @@ Options is cli.Cli {
   out as "-o --out FILE",
   size as "-s --size PIXELS",
   bands as "--bands",
-  contour as "--contour SHAPE"
+  contour as "--contour SHAPE",
+  minus_pi as "-pi"
+}
+
+// Two formulas are spelled like the option --pi. Reading again, as for -sin(z), won't do for them:
+// the built program's limits deny the picture unless Options accepts the words as they were typed.
+fn Options.formula_text(self) -> Text {
+  match (@formula, @minus_pi) {
+    (some(formula), false) => formula.text()
+    (none, true) => "-pi"
+    (none, false) if @pi => "--pi"
+    (none, false) => fail not_one_formula("few")
+    (some(_), true) => fail not_one_formula("many")
+  }
+}
+
+// std/cli's own message would say that the formula may be left out.
+fn not_one_formula(amount: Literal) -> cli.Error {
+  cli.invalid("colorwheel", "too {amount} arguments for FORMULA: expected 1")
 }
 
 // A command line for std/cli to read in place of the real one.
@@ -63,7 +83,11 @@ fn read_options(typed: [Setting]) -> Options {
 }
 
 fn read_words(take words: List<Setting>) -> Options {
-  with Env = CommandLine { words } { cli.read<Options>("colorwheel") }
+  with Env = CommandLine { words } {
+    cli.read<Options>("colorwheel") catch e {
+      fail if e.reason is :too_many { not_one_formula("many") } else { e }
+    }
+  }
 }
 
 // This has a name so that claims can tell it from a CommandLine's words.
@@ -91,10 +115,11 @@ fn render(
   take painted: Picture,
   findings: Findings,
   measures: Measures?,
+  notation: Notation,
 ) -> List<u8> {
   marks.hatch(edit painted, findings.uncertain)
   match format {
-    :svg => svg.page(formula, painted, findings, measures).into_bytes()
+    :svg => svg.page(formula, painted, findings, measures, notation).into_bytes()
     :ppm => {
       if measures is some(measured) { outline.draw(edit painted, measured.path) }
       marks.draw_markers(edit painted, findings.points)
@@ -179,7 +204,7 @@ fn main() -> u8 {
     panic("the picture's name is one that was typed for -o")
   }
 
-  formula = options.formula.text()
+  formula = options.formula_text() catch e { return cli.report(e) }
   function = parser.parse(formula) catch e { return report_mistake(formula, e) }
   (left, right, bottom, top) = options.window else (-2.0, 2.0, -2.0, 2.0)
   window = plane.window(left, right, bottom, top) catch e {
@@ -206,10 +231,11 @@ fn main() -> u8 {
   }
 
   painted = picture.paint(function, picture.View(window, options.size), options.bands)
-  contents = render(format, formula, painted, findings, measures)
+  notation: Notation = if options.pi { :multiples_of_pi } else { :decimals }
+  contents = render(format, formula, painted, findings, measures, notation)
   io.save(options.out.path(), contents) catch e { return io.report(1, "colorwheel: {e}") }
   var output = listing.text(findings, window)
-  if measures is some(measured) { output.add("\n{report.text(measured, window)}") }
+  if measures is some(measured) { output.add("\n{report.text(measured, window, notation)}") }
   io.write_stdout(output) catch e { return io.report(1, "colorwheel: {e}") }
   0
 }

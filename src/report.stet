@@ -2,15 +2,23 @@
 import ./complex { Complex }
 import ./estimate { Estimate }
 import ./listing
+import ./pi_multiple { Multiple }
 import ./plane { Rect }
 import ./theorems { Inside, Measures, Reading }
 
 const finest_exponent = -8
 
-pub fn text(measures: Measures, window: Rect) -> Text {
-  var report = "{turns_line(measures)}\n{inside_line(measures)}\n{integral_line(measures)}\n"
+// How the integral and the residues are written.
+pub type Notation = decimals | multiples_of_pi
+
+type Part = decimal(F64) | multiple(Multiple)
+data Written { re: Part, im: Part, within: F64 }
+
+pub fn text(measures: Measures, window: Rect, notation: Notation) -> Text {
+  var report = "{turns_line(measures)}\n{inside_line(measures)}\n"
+  report.add("{integral_line(measures, notation)}\n")
   rows = List.filled_by(measures.inside.size, at => {
-    inside_row(measures.inside[at], measures.residues[at], window)
+    inside_row(measures.inside[at], measures.residues[at], window, notation)
   })
 
   if not rows.is_empty() {
@@ -29,8 +37,9 @@ fn inside_line(measures: Measures) -> Text {
   "turns of the points inside: {listing.signed(theorems.turns_of(measures.inside))}{warning}"
 }
 
-pub fn integral_line(measures: Measures) -> Text {
-  "integral: {reading_text(measures.integral, sum => digits_and_within(sum).join(" within "))}"
+pub fn integral_line(measures: Measures, notation: Notation) -> Text {
+  total = reading_text(measures.integral, sum => digits_and_within(sum, notation).join(" within "))
+  "integral: {total}"
 }
 
 fn reading_text<T>(reading: Reading<T>, number_text: fn(T) -> Text) -> Text {
@@ -41,7 +50,12 @@ fn reading_text<T>(reading: Reading<T>, number_text: fn(T) -> Text) -> Text {
   }
 }
 
-fn inside_row(inside: Inside, residue: Reading<Estimate>?, window: Rect) -> List<Text> {
+fn inside_row(
+  inside: Inside,
+  residue: Reading<Estimate>?,
+  window: Rect,
+  notation: Notation,
+) -> List<Text> {
   Inside { point, loops } = inside
   (place, _) = listing.place_and_within(point, window)
   row: List<Text> = [
@@ -51,39 +65,81 @@ fn inside_row(inside: Inside, residue: Reading<Estimate>?, window: Rect) -> List
     "{place.re}",
     "{place.im}",
   ]
-  row + residue_cells(residue)
+  row + residue_cells(residue, notation)
 }
 
-fn residue_cells(residue: Reading<Estimate>?) -> List<Text> {
+fn residue_cells(residue: Reading<Estimate>?, notation: Notation) -> List<Text> {
   match residue {
     none => ["-", "-"]
-    some(:number(found)) => digits_and_within(found)
+    some(:number(found)) => digits_and_within(found, notation)
     some(_) => ["uncertain", "-"]
   }
 }
 
+fn digits_and_within(found: Estimate, notation: Notation) -> List<Text> {
+  number = match notation {
+    :decimals => in_decimals(found)
+    :multiples_of_pi => in_multiples(found)
+  }
+
+  [complex_text(number), "{number.within}"]
+}
+
 // Keeps as many digits as it can, while the error and the rounding add up to one in the last.
-fn digits_and_within(found: Estimate) -> List<Text> {
+fn in_decimals(found: Estimate) -> Written {
   require found.value.is_finite(), found.error.is_finite()
 
   var exponent = finest_exponent
   loop {
-    within = F64.from_decimal(1, exponent)
-    rounded =
-      Complex(plane.round_at(found.value.re, exponent), plane.round_at(found.value.im, exponent))
-    if (rounded - found.value).abs() + found.error <= within {
-      return [complex_text(rounded), "{within}"]
+    rounded = Written {
+      re: :decimal(plane.round_at(found.value.re, exponent)),
+      im: :decimal(plane.round_at(found.value.im, exponent)),
+      within: F64.from_decimal(1, exponent),
     }
 
+    if rounded.covers(found) { return rounded }
     exponent += 1
   }
 }
 
-fn complex_text(number: Complex) -> Text {
-  (re, im) = (decimal(number.re), listing.times_i(decimal(number.im)))
-  if number.im == 0 { return re }
-  if number.re == 0 { return im }
-  if number.im > 0 { "{re}+{im}" } else { "{re}{im}" }
+// A multiple can be near the decimals and yet make `within` false, as pi would for 3.141593.
+// The two parts share that bound, so they are tried together first, and then one at a time.
+fn in_multiples(found: Estimate) -> Written {
+  usual = in_decimals(found)
+  (re, im) = (usual.re.multiple_if_near(), usual.im.multiple_if_near())
+  choices = [Written { ..usual, re, im }, Written { ..usual, re }, Written { ..usual, im }]
+  choices.first_where(choice => choice.covers(found)) else usual
+}
+
+fn Written.covers(self, found: Estimate) -> Bool {
+  (Complex(@re.value(), @im.value()) - found.value).abs() + found.error <= @within
+}
+
+fn Part.multiple_if_near(self) -> Part {
+  if pi_multiple.near(@value()) is some(multiple) { :multiple(multiple) } else { self }
+}
+
+fn Part.value(self) -> F64 {
+  match self {
+    :decimal(number) => number
+    :multiple(multiple) => multiple.value()
+  }
+}
+
+fn complex_text(number: Written) -> Text {
+  re = match number.re {
+    :decimal(digits) => decimal(digits)
+    :multiple(multiple) => multiple.real_text()
+  }
+
+  im = match number.im {
+    :decimal(digits) => listing.times_i(decimal(digits))
+    :multiple(multiple) => multiple.imaginary_text()
+  }
+
+  if number.im.value() == 0 { return re }
+  if number.re.value() == 0 { return im }
+  if number.im.value() > 0 { "{re}+{im}" } else { "{re}{im}" }
 }
 
 // A negative exponent's sign would be hard to tell from the one between the parts.

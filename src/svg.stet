@@ -10,7 +10,7 @@ import ./outline { Stroke }
 import ./picture { Picture, View }
 import ./plane { Rect }
 import ./png
-import ./report
+import ./report { Notation }
 import ./survey { Findings }
 import ./theorems { Measures }
 
@@ -24,7 +24,13 @@ const contour_height = 44  // For its two lines below the plot, or its row in th
 const digit_width = 8      // Roughly, in a tick's label.
 
 // The picture should have its stripes already, but no contour or markers.
-pub fn page(formula: Str, painted: Picture, findings: Findings, measures: Measures?) -> Text {
+pub fn page(
+  formula: Str,
+  painted: Picture,
+  findings: Findings,
+  measures: Measures?,
+  notation: Notation,
+) -> Text {
   plot = View(painted.view.window, plot_size)
   window = plot.window
   im_ticks = ticks(window.bottom, window.top, plot.height / 48)
@@ -39,7 +45,12 @@ pub fn page(formula: Str, painted: Picture, findings: Findings, measures: Measur
   title = "f(z) = {formula}"
   title_size = min(22.0, 1.6 * F64(width - left_margin) / F64(title.size))
   markers = marks.markers(plot, findings.points).map(marker => marker_shape(marker))
-  contour: Html = if measures is some(measured) { contour_parts(plot, measured) } else { "" }
+  contour: Html = if measures is some(measured) {
+    contour_parts(plot, measured, notation)
+  } else {
+    ""
+  }
+
   document: Html = """
     <svg xmlns="http://www.w3.org/2000/svg" viewBox="0 0 {width} {height}" width="{short(F64(width) * scale)}" height="{short(F64(height) * scale)}" font-family="sans-serif" font-size="13" fill="#222">
     <title>{title}</title>
@@ -120,13 +131,13 @@ fn marker_shape(marker: Marker) -> Html {
 }
 
 // The contour, its turns and integral, and its row at the foot of the key.
-fn contour_parts(plot: View, measures: Measures) -> Html {
+fn contour_parts(plot: View, measures: Measures, notation: Notation) -> Html {
   tip = Complex(17, 0)
   sample: List<Stroke> = [[Complex(2, 0), Complex(24, 0)], outline.arrowhead(tip, Complex(9, 0))]
   """
     <g id="contour">{contour_shape(outline.strokes(plot, measures.path))}</g>
     <text y="{plot.height + 50}">{report.turns_line(measures)}</text>
-    <text y="{plot.height + 70}">{report.integral_line(measures)}</text>
+    <text y="{plot.height + 70}">{report.integral_line(measures, notation)}</text>
     <g transform="translate({plot.width + 30} 364)">{contour_shape(sample)}<text x="34" y="5">contour</text></g>
 
     """

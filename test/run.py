@@ -129,6 +129,18 @@ def any_formula_with_a_minus_paints_as_it_does_in_parentheses():
                 assert run_alone(*arguments) == expected, arguments
 
 
+def a_formula_that_looks_like_the_pi_option_paints_as_it_does_in_parentheses():
+    # This needs the built program too.
+    for formula in "-pi", "--pi", "-pi i", "-pi/4", "--pi*z", "-sin(z)/z^2":
+        for flags in [], [["--pi"]]:
+            options = [["-s", "40"], ["-o", "a.ppm"], ["--contour", "circle(0, 1)"], *flags]
+            expected = code, _, errors, files = run_alone(f"({formula})", *sum(options, []))
+            assert (code, errors, list(files)) == (0, "", ["a.ppm"]), formula
+            for at in range(len(options) + 1):
+                arguments = sum(options[:at] + [[formula]] + options[at:], [])
+                assert run_alone(*arguments) == expected, arguments
+
+
 def the_largest_picture_is_written():
     assert len(run("z^2 - 1", "-s", "8192", "-o", "large.ppm")) == 2
     assert os.path.getsize("large.ppm") == len("P6\n8192 8192\n255\n") + 3 * 8192 * 8192
@@ -223,6 +235,7 @@ a_ppm_marks_each_listed_point_and_has_no_stray_gray()
 hundreds_of_points_are_each_within_their_bounds()
 a_formula_may_start_with_a_minus()
 any_formula_with_a_minus_paints_as_it_does_in_parentheses()
+a_formula_that_looks_like_the_pi_option_paints_as_it_does_in_parentheses()
 the_largest_picture_is_written()
 a_formula_as_long_as_a_command_line_does_not_crash()
 the_deepest_formula_is_painted_and_a_deeper_one_is_refused()
