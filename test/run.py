@@ -3,6 +3,7 @@
 import base64
 import cmath
 import colorsys
+import fractions
 import math
 import os
 import pathlib
@@ -189,6 +190,21 @@ def residues_and_integrals_are_within_their_bounds_however_close_a_pole_is():
             assert all(row[6] == "1e-8" and is_within(residue, *row[5:]) for row in rows), formula
 
 
+def pi_is_written_for_a_true_multiple_and_never_makes_within_false():
+    rng = random.Random(2)
+    for digits in range(1, 8):
+        for offset in 0, 3e-8, 4e-7, 3e-6:
+            # The integral is turns * pi i + offset * i, and its bound grows as the pole nears.
+            turns = fractions.Fraction(rng.choice([-7, -5, 5, 7]), rng.choice([2, 3, 4, 6, 12]))
+            formula = f"(({turns})/2 + {offset}/(2pi))/(z - {1 - 10**-digits})"
+            usual, within = report(formula, "circle(0, 1)")[2]
+            shown = report(formula, "circle(0, 1)", "--pi")[2]
+            is_near = is_within(turns * math.pi * 1j, usual, 1e-6)
+            is_true = offset <= float(within)
+            multiple = f"{turns.numerator}pi i/{turns.denominator}"
+            assert shown == [multiple if is_near and is_true else usual, within], formula
+
+
 def both_formats_draw_one_contour_over_the_stripes_and_under_the_markers():
     formula, shape = "log(z + 0.5)/(z - i)", "semicircle(0, 1)"
     run(formula, "-o", "plain.ppm")
@@ -240,6 +256,7 @@ the_largest_picture_is_written()
 a_formula_as_long_as_a_command_line_does_not_crash()
 the_deepest_formula_is_painted_and_a_deeper_one_is_refused()
 residues_and_integrals_are_within_their_bounds_however_close_a_pole_is()
+pi_is_written_for_a_true_multiple_and_never_makes_within_false()
 both_formats_draw_one_contour_over_the_stripes_and_under_the_markers()
 the_largest_contour_is_measured_and_drawn()
 a_formula_as_long_as_a_command_line_is_integrated()
