@@ -196,6 +196,14 @@ fn main() -> u8 {
     last theorems.measure returned found and identical(reported, found)
   }
 
+  // The report and an SVG write the same integral, in decimals unless --pi was read.
+  claim before report.integral_line(reported, notation) {
+    last theorems.measure returned found
+      and identical(reported, found)
+      and last read_options returned given
+      and (notation is :multiples_of_pi) == given.pi
+  }
+
   words = typed_words()
   options = read_options(words) catch e { return cli.report(e) }
 

@@ -7,9 +7,16 @@ const largest_multiple = 100
 
 // This stands for factor * pi / divisor.
 pub type Multiple { pub readonly factor: Int, pub readonly divisor: Int }
+  claim @factor != 0 and 1 <= @divisor <= 12 and -100 * @divisor <= @factor <= 100 * @divisor
+  // It's in lowest terms.
+  claim every common in 2..=12 { @factor % common != 0 or @divisor % common != 0 }
 
 // They are at least pi/132 apart, so no number is near two.
 pub fn near(number: F64) -> Multiple? {
+  claim if result is some(found) {
+    (F64(found.factor) * pi / F64(found.divisor) - number).abs() <= 0.000001
+  }
+
   for divisor in 1..=largest_divisor {
     most = largest_multiple * divisor
     factor = (number * F64(divisor) / pi).round().to_int(-most, most) else continue

@@ -88,6 +88,7 @@ fn digits_and_within(found: Estimate, notation: Notation) -> List<Text> {
 // Keeps as many digits as it can, while the error and the rounding add up to one in the last.
 fn in_decimals(found: Estimate) -> Written {
   require found.value.is_finite(), found.error.is_finite()
+  claim result.re is :decimal(_) and result.im is :decimal(_)
 
   var exponent = finest_exponent
   loop {
@@ -105,10 +106,24 @@ fn in_decimals(found: Estimate) -> Written {
 // A multiple can be near the decimals and yet make `within` false, as pi would for 3.141593.
 // The two parts share that bound, so they are tried together first, and then one at a time.
 fn in_multiples(found: Estimate) -> Written {
+  // The bound is the usual one, and it still takes in the error and all that the writing moved.
+  claim identical(result.within, in_decimals(found).within)
+  claim (Complex(result.re.value(), result.im.value()) - found.value).abs() + found.error
+    <= result.within
+
+  // Each part is its usual decimals, or a multiple that's near them.
+  claim may_stand_for(result.re, in_decimals(found).re)
+  claim may_stand_for(result.im, in_decimals(found).im)
+
   usual = in_decimals(found)
   (re, im) = (usual.re.multiple_if_near(), usual.im.multiple_if_near())
   choices = [Written { ..usual, re, im }, Written { ..usual, re }, Written { ..usual, im }]
   choices.first_where(choice => choice.covers(found)) else usual
+}
+
+spec fn may_stand_for(part: Part, usual: Part) -> Bool {
+  identical(part, usual)
+    or (part is :multiple(multiple) and (multiple.value() - usual.value()).abs() <= 0.000001)
 }
 
 fn Written.covers(self, found: Estimate) -> Bool {
