@@ -31,6 +31,7 @@ More to try:
 | `-s PIXELS` | The plot's longer side, from 1 to 8192, and 800 by default. It doesn't affect the list. |
 | `--bands size\|grid\|off` | A band for each doubling of size (the default), also one for each 30° of hue, or none. |
 | `--contour SHAPE` | A contour to draw and measure, as below. The last one given wins. |
+| `--pi` | Writes a contour's integral and residues as multiples of π, as below. Without `--contour`, it does nothing. |
 
 The formula may come before, between or after the options, even if it starts with a minus sign.
 The command exits with 2 for a mistake in the formula or an option, and with 1 if it can't write.
@@ -126,6 +127,18 @@ Otherwise, a plain `uncertain` means one of these:
   so wild that 200,000 cuts of the path don't tame them.
 - **A residue.** Circles of different sizes around the pole disagree, as when it's on a faint cut.
 
+### Multiples of π
+With `--pi`, the example's third line is `integral: pi within 1e-8`, in the report and in an SVG.
+
+The real and the imaginary part of the integral, and of each residue, are looked at separately. If a
+part's usual decimals are within 0.000001 of p·π/q, that multiple takes their place, in lowest terms.
+Here p is a whole number other than 0, q is from 1 to 12, and the multiple is at most 100π in size.
+So you may see `3pi/8`, `-2pi i`, `-pi+pi i` or `2+2pi i/3`, and each can be typed back as a formula.
+
+`within` stays as it is, and stays true. So a part keeps its decimals if its multiple might be
+farther than that from the true value: the residue of `3.141593/z` is still `3.141593`, within 1e-8.
+The places of zeros and poles stay in decimals.
+
 ## What's proved, and what isn't
 The proofs don't rule out a panic, and only reading a formula is proved to end.
 
@@ -161,6 +174,11 @@ Proved, with where each proof stops:
   around and that aren't on it. Meeting a pole, an uncertain box or a zero withholds the numbers as
   described above. Working out loops and what it meets is only tested, and so is the true count: the
   proofs would let every count be uncertain or incomplete.
+- **Multiples of π.** With `--pi`, each part is its usual decimals, or a multiple that's within
+  0.000001 of them, in lowest terms and within the limits above. `within` is the usual one. The
+  report and an SVG are given the same integral, to write with multiples just if `--pi` was read.
+  Finding a multiple is only tested, as the proofs would let every part keep its decimals. So is its
+  text, which is typed back for every multiple that there is.
 - **Formulas.** Reading one comes to an end, whatever the text is. What it's read as, and the limit
   on nesting, are only tested.
 - **Files.** The only thing that a run does with files is to save to the name that it read for `-o`.
@@ -170,6 +188,8 @@ Proved, with where each proof stops:
 Checked on every run:
 - The turns of a box's four quarters add up to its own, or else it's uncertain. Given that check,
   it's proved that the points found in a box add up to its turns.
+- A number with a multiple of π in it is within its `within` of the one that was worked out, with
+  room left for that one's estimated error, or else the multiple isn't written.
 - The picture's name is one that was typed for `-o` or `--out`, or else the run panics. It's proved
   that nothing is saved without that check.
 
