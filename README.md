@@ -140,22 +140,24 @@ farther than that from the true value: the residue of `3.141593/z` is still `3.1
 The places of zeros and poles stay in decimals.
 
 ## What's proved, and what isn't
-The proofs don't rule out a panic, and only reading a formula is proved to end.
+The proofs don't rule out a panic, and only reading a formula is proved to end. They stop short of
+the text that's printed and the bytes that are saved. That the search is given the formula and the
+window that you typed is only tested too. REVIEWS.md lists the wrong answers that are known.
 
 Proved, with where each proof stops:
 - **Orders.** A walk around a box counts a whole number of turns. Every point's order is the size of
-  the count around its own small box, which is at least 1, and its place is inside that box. That
-  the count is the true one is only tested, and so is finding every point: the proofs would let a
-  box look empty when its turns add up to 0, and would let any box be uncertain.
-- **Jumps.** If a walk detects a jump in the function, around one of the window's boxes or while
-  narrowing it down, all that the window shows of that box is in an uncertain area of the search's
-  result, and no point is placed in it. No point is placed in any other uncertain area either.
-  Detecting a jump, and how many boxes an area counts, are only tested.
-- **Blind spots.** Where the hue can't be seen, a block of boxes is searched again as one. A jump
-  there makes them all uncertain. Otherwise either nothing changes, or each point that's found goes
-  to the box that has its place, and each earlier point's small box touches that of a point that
-  remains. This is proved for one block at a time, and choosing the blocks is only tested. The
-  result has every point that the boxes end up with, unless its small box is outside the window.
+  the count around its own small box, which is at least 1, and its place is inside that box. It's
+  only tested that the count is the true one, that the point is really a zero or a pole, and that
+  every point is found. The proofs would let a box look empty when its turns add up to 0, and would
+  let any box be uncertain.
+- **Jumps.** If the search detects a jump in the function in a box, that whole box is reported as
+  uncertain, as far as the window shows it. No point is placed in an area that's uncertain, for any
+  reason. Detecting a jump, and the number of boxes that's listed for an area, are only tested.
+- **Blind spots.** Where rounding or overflow hides the hue, a block of boxes may be searched again
+  as one. A jump there makes them all uncertain. Otherwise either nothing changes, or every point of
+  the new search is kept, and each earlier point's small box touches that of one that's kept. This
+  is proved for one block at a time, and choosing the blocks is only tested. After that, no point is
+  dropped unless its small box is outside the window.
 - **Markers.** The markers, the stripes and the list are made from the same search. Each point gets
   one marker, of its kind and at its place. The label is its order, and is only left out if another
   point is close by. Turning a place into pixels, and drawing, are only tested.
@@ -164,37 +166,35 @@ Proved, with where each proof stops:
   gray nor cover it, and a PPM's markers never add it. That a marker covers only the pixels near its
   point is only tested, and so is deciding whether there's a value. An SVG's markers are shapes,
   whose edges are up to the viewer.
-- **Contours.** A contour's pieces join up and close. The one that's read is the one that's handed
-  over to be measured and drawn, with the same formula and search as the list. That the drawing and
-  the measuring each follow it, and in its direction, is only tested. In a PPM it only makes pixels
-  black or white, and that those are near it is only tested.
+- **Contours.** A contour's pieces join up and close. The measuring and the drawing are both given
+  the contour that was read. The measuring is also given the formula that was read, and the list's
+  points and uncertain boxes. That each follows the contour, and in its direction, is only tested.
+  In a PPM it only makes pixels black or white, and that those are near it is only tested.
 - **A contour's counts.** The walk along it counts a whole number of turns. That equals the turns of
   the points inside, or the result says that some may be missing, as it always does if the contour
   meets or loops around an uncertain box. The points inside are just the listed ones that it loops
-  around and that aren't on it. Meeting a pole, an uncertain box or a zero withholds the numbers as
-  described above. Working out loops and what it meets is only tested, and so is the true count: the
-  proofs would let every count be uncertain or incomplete.
-- **Multiples of π.** With `--pi`, each part is its usual decimals, or a multiple that's within
-  0.000001 of them, in lowest terms and within the limits above. `within` is the usual one. The
-  report and an SVG are given the same integral, to write with multiples just if `--pi` was read.
-  Finding a multiple is only tested, as the proofs would let every part keep its decimals. So is its
-  text, which is typed back for every multiple that there is.
+  around and that aren't on it. If it meets a pole or an uncertain box, it gets no count and no
+  integral, and if it meets a zero, no count. Working out loops and what it meets is only tested,
+  and so is the true count: the proofs would let every count be uncertain or incomplete.
+- **Multiples of π.** A multiple only replaces decimals that are within 0.000001 of it, and leaves
+  `within` as it was. It's in lowest terms and within the limits above. The report and an SVG are
+  given the same integral, and the same choice of decimals or multiples for it. Finding a multiple
+  is only tested, as the proofs would let every part keep its decimals. It's also only tested that
+  none appears without `--pi`, and that each one's text can be typed back as a formula.
 - **Formulas.** Reading one comes to an end, whatever the text is. What it's read as, and the limit
   on nesting, are only tested.
 - **Files.** The only thing that a run does with files is to save to the name that it read for `-o`.
-  When the options are read a second time, as they are for `-sin(z)`, that reading gets the same
-  names for `-o` as were typed. That the last of several names wins is only tested.
+  That the last of several names wins is only tested.
 
 Checked on every run:
 - The turns of a box's four quarters add up to its own, or else it's uncertain. Given that check,
   it's proved that the points found in a box add up to its turns.
-- A number with a multiple of π in it is within its `within` of the one that was worked out, with
-  room left for that one's estimated error, or else the multiple isn't written.
+- A multiple of π is only written if `within` still covers the number's estimated error, plus the
+  distance from the number that was worked out to the one that's written.
 - The picture's name is one that was typed for `-o` or `--out`, or else the run panics. It's proved
   that nothing is saved without that check.
 
 Only tested, besides: the arithmetic, the colors of values, the listed digits and `within`, telling
-zeros from poles and from other singular points, that a leading minus means what it does in
-parentheses, which side of a cut a constant takes, the text of the list and the report, and the file
-formats. So are residues, integrals and their `within`, which rests on a generous estimate of
-rounding and not on a strict bound.
+zeros from poles, that a leading minus means what it does in parentheses, and which side of a cut a
+constant takes. So are residues, integrals and their `within`, which rests on an estimate of rounding
+and not on a strict bound. Near a cut, a residue can be off by far more than its `within`.
