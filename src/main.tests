@@ -750,3 +750,30 @@ test "there has to be just one formula, and --pi takes no value" with scenarios 
     expect read_file_bytes("a.ppm") is none
   })
 }
+
+test "a branch point isn't marked as a pole" with scenarios {
+  at_zero = """
+
+    uncertain  left  right   bottom   top     why
+    1 box      0     0.0182  -0.0113  0.0197  the function jumps here
+
+    """
+
+  two_zeros = """
+    2 zeros, 0 poles, 1 uncertain box
+
+    kind  order  turns  re          im           within
+    zero  1      +1     0.30901699  -0.95105652  1e-8
+    zero  1      +1     0.30901699  0.95105652   1e-8
+
+    """
+
+  options = "-w 0 4 -2 2 -s 40 -o a.ppm"
+  with_tool(() => {
+    expect run_command("1/z^2+sqrt(z) {options}") == CommandResult { stdout: two_zeros + at_zero }
+    expect run_command("z^(-1.0001) {options}")
+      == CommandResult { stdout: "0 zeros, 0 poles, 1 uncertain box\n{at_zero}" }
+    printed = run_command("1/z^3+log(z) {options}").stdout
+    expect printed.contains(" 0 poles, 1 uncertain box\n") and printed.ends_with(at_zero)
+  })
+}
