@@ -195,3 +195,48 @@ test "adding a constant that's zero on a blackboard moves no point" (n: Whole) {
 
   expect search("z^4 + ({nothing})", 1e-5) is [point] and point.is_at(0, 0, :zero, 4, 0.02)
 }
+
+// Each of these jumps by 1 to 7 where # crosses the negative axis between -0.25 and -1.1.
+const jumpers: List<Text> = [
+  "log#", "arg#", "sqrt#", "#^(1/3)", "asin(1 - #)", "acos(# - 1)", "atan(i - i#)",
+]
+
+// A factor that's nearly 1, with a cut from somewhere in the middle of the box to its edge.
+fn faint_cut(jumper: Str, strength: F64, end: Spot, angle: u8) -> Text {
+  z = end.place() / 2
+  "(1 + {strength}{jumper.replace("#", "((z - ({z.re} + {z.im}i))exp({angle}i)/2)")})"
+}
+
+test "a box that a faint cut crosses has no points" (end: Spot, angle: u8) {
+  points = each("z", "z^-3", "((z - 0.7)/(z + 0.7))")
+  for jumper in jumpers {
+    expect search("{points}{faint_cut(jumper, 2e-9, end, angle)}", 0.1) fails :jump
+  }
+}
+
+test "a jump of a billionth is the least that costs a box its points" (end: Spot, angle: u8) {
+  expect search("z{faint_cut("log#/(2pi)", 1.01e-9, end, angle)}", 0.1) fails :jump
+  expect search("z{faint_cut("log#/(2pi)", 0.99e-9, end, angle)}", 0.1).size == 1
+  expect search(faint_cut("log#/(2pi)", 0.0009, end, angle), 0.1).is_empty()
+}
+
+test "a branch point is no pole, even if its faint cut is wholly inside the box" {
+  expect search("(1 + 1e-6 log((z - 0.3)/z))/z^3", 1e-3) fails :jump
+}
+
+test "a point keeps its marker on a cut that the formula closes again" (spot: Spot, angle: u8) {
+  z = spot.place()
+  offset = "(z - ({z.re} + {z.im}i))"
+
+  // Where the cut is written in two ways, rounding leaves a sliver between them.
+  for closed in [
+    "cos(sqrt#)",
+    "exp(log#/2)/sqrt(3#)",
+    "sqrt(# + 1000i - 1000i)/sqrt#",
+    "(log# + log(7/#))",
+    "(asin(1 - #) + acos(1 - #))",
+  ] {
+    text = "{offset}{closed.replace("#", "({offset}exp({angle}i)/4 - 1)")}"
+    expect search(text, 0.01) is [point] and point.is_at(z.re, z.im, :zero, 1, 0.01)
+  }
+}
