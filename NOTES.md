@@ -8,7 +8,8 @@
 ## Rules that must always hold
 1. A marker stands on a real zero or pole, and its order is the whole number of turns that the hue
    makes around it.
-2. A box that a detected jump crosses is reported as uncertain, and gets no marker.
+2. A box that a detected jump crosses is reported as uncertain, and gets no marker. In a box that
+   would have one, a jump of a billionth of the value is enough.
 3. No turn goes missing. The points in a box add up to the turns around it, or it's uncertain.
 4. An undefined value has a color that no other value has, and it changes no pixel but its own.
 5. A formula means what it would on a blackboard, or it's refused with the place of the mistake.

@@ -15,8 +15,19 @@ type Track = List<Estimate>
 
 // This leaves out the poles of analytic parts, which are the search's to find.
 pub fn may_hide_in(function: Formula, part: Piece) -> Bool {
-  places = [part.from, part.at(0.27), part.at(0.5), part.at(0.76), part.to]
-  follow(function, places) is none
+  follow(function, places_on(part)) is none
+}
+
+// Whether an argument could be on its function's cut anywhere along the piece.
+pub fn may_reach(cut: Cut, argument: Formula, part: Piece) -> Bool {
+  track = follow(argument, places_on(part)) else return true
+  cut.separates(track[0].value, track[track.size - 1].value)
+    or may_cross(cut, track)
+    or outruns(track, z => cut.distance_from_end(z))
+}
+
+fn places_on(part: Piece) -> [Complex; 5] {
+  [part.from, part.at(0.27), part.at(0.5), part.at(0.76), part.to]
 }
 
 // Returns none if any step could make a feature between these places. A long sum recurses once for
@@ -87,23 +98,14 @@ fn room(function: Function, z: Complex) -> F64 {
     :log | :sqrt | :arg | :abs => z.abs()
     :tan => (z.re.floor_mod(pi) - pi / 2).hypot(z.im)
     :tanh => (z.im.floor_mod(pi) - pi / 2).hypot(z.re)
-    :asin | :acos => (z.re.abs() - 1).hypot(z.im)
-    :atan => (z.im.abs() - 1).hypot(z.re)
+    :asin | :acos => Cut.beyond_one.distance_from_end(z)
+    :atan => Cut.beyond_i.distance_from_end(z)
     :gamma => min((z.re - min(z.re.round(), 0)).hypot(z.im), 8)
     :conj | :re | :im => F64.infinity()
   }
 }
 
 fn may_cross(cut: Cut, track: Track) -> Bool {
-  // With its cut turned onto the real axis, a value's height is its distance from that.
-  turned = track.map(found => {
-    if cut == :beyond_i { Estimate { ..found, value: complex.i * found.value } } else { found }
-  })
-
-  heights = turned.map(found => Estimate { ..found, value: Complex(0, found.value.im) })
-  turned.any(found => if cut == :below_zero {
-    found.value.re < 0
-  } else {
-    found.value.re.abs() > 1
-  }) and outruns(heights, height => height.abs())
+  heights = track.map(found => Estimate { ..found, value: Complex(0, cut.height_of(found.value)) })
+  track.any(found => cut.is_beside(found.value)) and outruns(heights, height => height.abs())
 }

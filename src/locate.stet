@@ -1,8 +1,10 @@
 // Finds the zeros and poles in a box, by cutting it into ever smaller ones.
 import ./complex { Complex }
+import ./contour
 import ./formula { Formula }
 import ./hazards
 import ./plane { Rect }
+import ./seams { Seam }
 import ./trend
 import ./winding { Doubt }
 
@@ -32,7 +34,8 @@ pub spec fn Point.is_counted_from(self, function: Formula) -> Bool {
   winding.turns_around(function, @box) returns turns and turns == @turns
 }
 
-const most_cuts = 1000  // Enough for some 50 points, in a box that's a few pixels wide.
+const most_cuts = 1000      // Enough for some 50 points, in a box that's a few pixels wide.
+const faintest_jump = 1e-9  // The least that costs a box its points, as a share of the value.
 
 // Where to try cutting a box. The later ones steer around a point that's on or near a cut.
 const cut_places = [
@@ -47,18 +50,22 @@ const cut_places = [
   (0.7, 0.5),
 ]
 
-// A function to search, with the hazards that are worked out once for all of its boxes.
-pub type Target { pub readonly function: Formula, pub readonly hazards: List<Formula> }
+// A function to search, with the hazards and seams that are worked out once for all of its boxes.
+pub type Target {
+  pub readonly function: Formula,
+  pub readonly hazards: List<Formula>,
+  pub readonly seams: List<Seam>,
+}
 
 pub fn Target.new(function: Formula) -> Target {
-  Target { function, hazards: hazards.of(function) }
+  Target { function, hazards: hazards.of(function), seams: seams.of(function) }
 }
 
 // A box that has been walked around. It's empty if the function doesn't wind and no hazard
-// vanishes.
-type Counted { box: Rect, turns: Int, is_empty: Bool } where not is_empty or turns == 0
+// vanishes. `jump` is the largest on its edge, as a share of the value.
+type Counted { box: Rect, turns: Int, jump: F64, is_empty: Bool } where not is_empty or turns == 0
 
-type Search { target: read Target, finest: F64, cuts: Int = 0 }
+type Search { target: read Target, side: F64, finest: F64, cuts: Int = 0, largest_jump: F64 = 0 }
 
 // Narrows each point down to a box of side `finest`, or as far as rounding lets it. If anything in
 // the box is in doubt, it fails with that Doubt and gives no points.
@@ -78,16 +85,36 @@ pub fn points_in(target: Target, box: Rect, finest: F64) -> List<Point> {
   claim if Search.turns_around failed :jump { fails :jump }
   claim never uses winding.turns_around except [Search.turns_around, Search.has_hazard]
 
-  var search = Search { target, finest }
-  search.narrow(search.count(box))
+  // A box has no points if a jump of a billionth of the value is found on its edge.
+  claim if succeeds and not result.is_empty() {
+    Search { target, side: box.longer_side(), finest }.jump_around(box) returns jump
+      and not (jump >= 1e-9)
+  }
+
+  var search = Search { target, side: box.longer_side(), finest }
+  whole = search.count(box)
+  points = search.narrow(whole)
+
+  // A cut that's wholly inside the box only shows on the edges of smaller ones.
+  jump = if whole.jump > 0 { whole.jump } else { search.largest_jump }
+  if jump >= faintest_jump and not points.is_empty() { fail Doubt.jump }
+  points
 }
 
 fn Search.count(self, box: Rect) -> Counted {
   turns = @turns_around(box)
-  Counted { box, turns, is_empty: turns == 0 and not @has_hazard(box) }
+  jump = @jump_around(box)
+  Counted { box, turns, jump, is_empty: turns == 0 and not @has_hazard(box) }
 }
 
 fn Search.turns_around(self, box: Rect) -> Int { winding.turns_around(@target.function, box) }
+
+fn Search.jump_around(self, box: Rect) -> F64 {
+  if @target.seams.is_empty() { return 0 }
+  edge = contour.polygon(box.corners())
+  steps = seams.steps_across(@target.seams, edge.pieces, edge.blur, @side / 4000)
+  steps.map(step => seams.jump_in(@target.function, step)).max() else 0
+}
 
 fn Search.has_hazard(self, box: Rect) -> Bool {
   @target.hazards.any(hazard => hazards.vanishes_in(hazard, box))
@@ -107,6 +134,7 @@ fn Search.narrow(edit self, counted: Counted) -> List<Point> {
 
   claim if Search.turns_around failed :jump { fails :jump }
 
+  @largest_jump = max(@largest_jump, counted.jump)
   if counted.is_empty { return [] }
   if counted.box.longer_side() <= @finest { return @settle(counted) }
   if @cuts >= most_cuts { fail Doubt.crowded }

@@ -210,14 +210,14 @@ fn faint_cut(jumper: Str, strength: F64, end: Spot, angle: u8) -> Text {
 test "a box that a faint cut crosses has no points" (end: Spot, angle: u8) {
   points = each("z", "z^-3", "((z - 0.7)/(z + 0.7))")
   for jumper in jumpers {
-    expect search("{points}{faint_cut(jumper, 2e-9, end, angle)}", 0.1) fails :jump
+    expect search("{points}{faint_cut(jumper, 2e-9, end, angle)}", 1e-4) fails :jump
   }
 }
 
 test "a jump of a billionth is the least that costs a box its points" (end: Spot, angle: u8) {
-  expect search("z{faint_cut("log#/(2pi)", 1.01e-9, end, angle)}", 0.1) fails :jump
-  expect search("z{faint_cut("log#/(2pi)", 0.99e-9, end, angle)}", 0.1).size == 1
-  expect search(faint_cut("log#/(2pi)", 0.0009, end, angle), 0.1).is_empty()
+  expect search("z{faint_cut("log#/(2pi)", 1.01e-9, end, angle)}", 1e-4) fails :jump
+  expect search("z{faint_cut("log#/(2pi)", 0.99e-9, end, angle)}", 1e-4).size == 1
+  expect search(faint_cut("log#/(2pi)", 0.0009, end, angle), 1e-4).is_empty()
 }
 
 test "a branch point is no pole, even if its faint cut is wholly inside the box" {

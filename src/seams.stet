@@ -1,0 +1,113 @@
+// A walk only sees a jump that stands out among its samples. But the formula shows where each cut
+// runs, so the function can be compared just on either side of it, where its slope hides nothing.
+import ./complex { Complex }
+import ./cuts { Cut }
+import ./estimate
+import ./features
+import ./formula { Formula }
+import ./piece { Piece }
+import ./winding { Doubt }
+
+// The places where part of a formula has its argument on a cut. The whole formula may jump there,
+// or may close the cut again, as cos(sqrt(z)) does.
+pub type Seam { cut: Cut, argument: Formula }
+
+pub fn of(function: Formula) -> List<Seam> {
+  var seams = List<Seam>()
+  collect(function, edit seams)
+  seams
+}
+
+fn collect(function: Formula, edit seams: List<Seam>) {
+  match function {
+    :z | :constant(_, _) => {}
+    :binary(operator, left, right) => {
+      if operator == :power { add(:below_zero, left, edit seams) }
+      collect(left, edit seams)
+      collect(right, edit seams)
+    }
+    :whole_power(base, _) => collect(base, edit seams)
+    :call(called, argument) => {
+      if formula.cut_of(called) is some(cut) { add(cut, argument, edit seams) }
+      collect(argument, edit seams)
+    }
+  }
+}
+
+fn add(cut: Cut, argument: Formula, edit seams: List<Seam>) {
+  if argument is not :constant(_, _) { _ = seams.push_unique(Seam { cut, argument }) }
+}
+
+type Scan { seams: [Seam], blur: F64, finest: F64, steps: List<Piece> = [] }
+
+// Returns a tiny step across each place where a path crosses a seam, and perhaps some that cross
+// none. It may miss two crossings that are closer together than `finest`.
+pub fn steps_across(seams: [Seam], pieces: [Piece], blur: F64, finest: F64) -> List<Piece> {
+  var scan = Scan { seams, blur, finest: max(finest, blur) }
+  for seam in seams {
+    for part in pieces { scan.along(seam, part) }
+  }
+
+  scan.steps
+}
+
+fn Scan.along(edit self, seam: Seam, part: Piece) {
+  // The first test is quicker, but can't rule out an argument that runs along its cut.
+  if seam.is_clear_of(part, 2 * part.length()) { return }
+  if not features.may_reach(seam.cut, seam.argument, part) { return }
+  if part.length() > @finest {
+    for half in part.cut() { @along(seam, half) }
+  } else if seam.is_above(part.from) != seam.is_above(part.to) {
+    @steps.push(@step_at(seam, seam.crossing_in(part, @blur), part.velocity(0.5) / part.length()))
+  }
+}
+
+fn Seam.crossing_in(self, part: Piece, blur: F64) -> Complex {
+  starts_above = @is_above(part.from)
+  var around = part
+  while around.length() > blur {
+    [first, second] = around.cut()
+    around = if @is_above(first.to) == starts_above { second } else { first }
+  }
+
+  around.at(0.5)
+}
+
+// Two cuts that close each other may be a rounding apart, and the sliver between them is no jump.
+// So a step is long enough to be sure of each seam's side, except for any that it just runs along.
+fn Scan.step_at(self, crossed: Seam, z: Complex, direction: Complex) -> Piece {
+  longest = step_through(z, direction * @finest)
+  to_clear = @seams.filter(seam => seam == crossed or seam.is_clear_of(longest))
+  var reach = @blur
+  while reach < @finest {
+    step = step_through(z, direction * reach)
+    if to_clear.all(seam => seam.is_clear_of(step)) { return step }
+    reach *= 2
+  }
+
+  longest
+}
+
+fn step_through(z: Complex, half: Complex) -> Piece { Piece { from: z - half, to: z + half } }
+
+fn Seam.is_above(self, z: Complex) -> Bool {
+  @argument.value_at(z) is some(value) and @cut.height_of(value) >= 0
+}
+
+// Whether both ends of a piece are farther from it than rounding and this margin.
+fn Seam.is_clear_of(self, part: Piece, margin: F64 = 0) -> Bool {
+  [part.from, part.to].all(z => {
+    estimate.of(@argument, z, margin) is some(found) and @cut.distance_to(found.value) > found.error
+  })
+}
+
+// How far the function jumps in a step, as a share of its value, or 0 unless that's clear of
+// rounding. Fails with a Doubt if it's undefined at either end.
+pub fn jump_in(function: Formula, step: Piece) -> F64 {
+  // Each error covers a move to the middle, so what's left over isn't slope.
+  before = estimate.of(function, step.from, step.length() / 2) else fail Doubt.undefined
+  after = estimate.of(function, step.to, step.length() / 2) else fail Doubt.undefined
+  change = (after.value - before.value).abs()
+  if not (change > 2 * (before.error + after.error)) { return 0 }
+  change / max(before.value.abs(), after.value.abs())
+}
