@@ -777,3 +777,34 @@ test "a branch point isn't marked as a pole" with scenarios {
     expect printed.contains(" 0 poles, 1 uncertain box\n") and printed.ends_with(at_zero)
   })
 }
+
+test "two cuts side by side are uncertain all along" with scenarios {
+  near = """
+    1 zero, 0 poles, 65 uncertain boxes
+
+    kind  order  turns  re        im  within
+    zero  1      +1     0.999992  0   1e-8
+
+    uncertain  left  right  bottom   top     why
+    65 boxes   -2    0.018  -0.0113  0.0197  the function jumps here
+
+    """
+
+  from_afar = """
+    1 zero, 0 poles, 65 uncertain boxes
+
+    kind  order  turns  re      im  within
+    zero  1      +1     99.995  0   0.00001
+
+    uncertain  left  right  bottom  top  why
+    65 boxes   -600  5.4    -3.4    5.9  the function jumps here
+
+    """
+
+  with_tool(() => {
+    expect run_command("sqrt(z+0.004i)sqrt(z-0.004i)-1 -s 40 -o a.ppm")
+      == CommandResult { stdout: near }
+    expect run_command("sqrt(z+i)sqrt(z-i)-100 -w -600 600 -600 600 -s 40 -o a.ppm")
+      == CommandResult { stdout: from_afar }
+  })
+}
