@@ -240,3 +240,30 @@ test "a point keeps its marker on a cut that the formula closes again" (spot: Sp
     expect search(text, 0.01) is [point] and point.is_at(z.re, z.im, :zero, 1, 0.01)
   }
 }
+
+type Doublings = Int where 0 <= it <= 8
+
+test "two cuts a thousandth of a box apart or more are found" (
+  spot: Spot,
+  angle: u8,
+  wider: Doublings,
+) {
+  // The cuts run right across the box, so it has no branch point to give them away.
+  z = spot.place() * 0.9
+  w = "((z - ({z.re} + {z.im}i))exp({angle}i)/8 - 0.65)"
+  gap = box.width() / 1000 * F64(2).powi(wider) / 8
+  for jumper in jumpers {
+    (first, second) = (jumper.replace("#", w), jumper.replace("#", "({w} + {gap}i)"))
+    expect search("1 + 0.0011({first} - {second})") fails :jump
+  }
+
+  // One argument can cross its cut and come back, too.
+  for height in ["im{w}(im{w} + {gap})", "cos(200*{gap}) - cos(400im{w} + 200*{gap})"] {
+    expect search("1 + 0.0011sqrt(i({height}) - 1)") fails :jump
+  }
+}
+
+test "two cuts that meet at both ends, inside the box, are found" (angle: u8) {
+  w = "(z - 0.8exp({angle}i))/(z + 0.8exp({angle}i))"
+  expect search("log({w}*exp(0.005i)) - log({w}) + 1", 1e-3) fails :jump
+}
