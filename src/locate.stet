@@ -34,8 +34,9 @@ pub spec fn Point.is_counted_from(self, function: Formula) -> Bool {
   winding.turns_around(function, @box) returns turns and turns == @turns
 }
 
-const most_cuts = 1000      // Enough for some 50 points, in a box that's a few pixels wide.
-const faintest_jump = 1e-9  // The least that costs a box its points, as a share of the value.
+const most_cuts = 1000       // Enough for some 50 points, in a box that's a few pixels wide.
+const faintest_jump = 1e-9   // The least that costs a box its points, as a share of the value.
+const closest_jumps = 0.001  // The least gap between two that are told apart, as a share of a box.
 
 // Where to try cutting a box. The later ones steer around a point that's on or near a cut.
 const cut_places = [
@@ -83,6 +84,7 @@ pub fn points_in(target: Target, box: Rect, finest: F64) -> List<Point> {
 
   // A jump that any of its walks meets, however small the box has become, is the whole box's doubt.
   claim if Search.turns_around failed :jump { fails :jump }
+  claim if Search.jump_around failed :jump { fails :jump }
   claim never uses winding.turns_around except [Search.turns_around, Search.has_hazard]
 
   // A box has no points if a jump of a billionth of the value is found on its edge.
@@ -93,7 +95,9 @@ pub fn points_in(target: Target, box: Rect, finest: F64) -> List<Point> {
 
   var search = Search { target, side: box.longer_side(), finest }
   whole = search.count(box)
-  points = search.narrow(whole)
+  points = search.narrow(whole) catch doubt {
+    fail if whole.jump >= faintest_jump { Doubt.jump } else { doubt }
+  }
 
   // A cut that's wholly inside the box only shows on the edges of smaller ones.
   jump = if whole.jump > 0 { whole.jump } else { search.largest_jump }
@@ -109,11 +113,14 @@ fn Search.count(self, box: Rect) -> Counted {
 
 fn Search.turns_around(self, box: Rect) -> Int { winding.turns_around(@target.function, box) }
 
+// Fails for any jump that the walk would detect, as that can stride over two that undo each other.
 fn Search.jump_around(self, box: Rect) -> F64 {
   if @target.seams.is_empty() { return 0 }
   edge = contour.polygon(box.corners())
-  steps = seams.steps_across(@target.seams, edge.pieces, edge.blur, @side / 4000)
-  steps.map(step => seams.jump_in(@target.function, step)).max() else 0
+  steps = seams.steps_across(@target.seams, edge.pieces, edge.blur, @side * closest_jumps / 4)
+  jump = steps.map(step => seams.jump_in(@target.function, step)).max() else 0
+  if jump >= winding.least_jump { fail Doubt.jump }
+  jump
 }
 
 fn Search.has_hazard(self, box: Rect) -> Bool {
@@ -133,6 +140,7 @@ fn Search.narrow(edit self, counted: Counted) -> List<Point> {
   }
 
   claim if Search.turns_around failed :jump { fails :jump }
+  claim if Search.jump_around failed :jump { fails :jump }
 
   @largest_jump = max(@largest_jump, counted.jump)
   if counted.is_empty { return [] }

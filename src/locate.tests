@@ -214,6 +214,11 @@ test "a box that a faint cut crosses has no points" (end: Spot, angle: u8) {
   }
 }
 
+test "a faint cut is the reason that's given, though it also makes a point seem singular" {
+  expect search("z^-3{faint_cut("log#", 2e-9, Spot { re: 1, im: 1 }, 2)}", 1e-4) fails :jump
+  expect search("(z - 0.7)/(z + 0.7)*(1 + 2e-9 log(z))", 0.1) fails :jump
+}
+
 test "a jump of a billionth is the least that costs a box its points" (end: Spot, angle: u8) {
   expect search("z{faint_cut("log#/(2pi)", 1.01e-9, end, angle)}", 1e-4) fails :jump
   expect search("z{faint_cut("log#/(2pi)", 0.99e-9, end, angle)}", 1e-4).size == 1
@@ -227,18 +232,30 @@ test "a branch point is no pole, even if its faint cut is wholly inside the box"
 test "a point keeps its marker on a cut that the formula closes again" (spot: Spot, angle: u8) {
   z = spot.place()
   offset = "(z - ({z.re} + {z.im}i))"
-
-  // Where the cut is written in two ways, rounding leaves a sliver between them.
   for closed in [
     "cos(sqrt#)",
     "exp(log#/2)/sqrt(3#)",
-    "sqrt(# + 1000i - 1000i)/sqrt#",
-    "(log# + log(7/#))",
+    "(log(7#) - log#)",
     "(asin(1 - #) + acos(1 - #))",
   ] {
     text = "{offset}{closed.replace("#", "({offset}exp({angle}i)/4 - 1)")}"
     expect search(text, 0.01) is [point] and point.is_at(z.re, z.im, :zero, 1, 0.01)
   }
+}
+
+test "the sliver that rounding leaves between two cuts is stepped over" (spot: Spot, angle: u8) {
+  z = spot.place()
+  w = "(z - ({z.re} + {z.im}i))exp({angle}i)/4 - 1"
+  target = Target(parser.parse("sqrt({w} + 1000i - 1000i)/sqrt({w})"))
+  for around in [box, Rect.square_around(z, 1e-5), Rect.square_around(z, 1e-12)] {
+    expect Search { target, side: box.width(), finest: 0 }.jump_around(around) == 0
+  }
+}
+
+test "a value that only differs right on a cut is no jump, unless a walk lands there" {
+  // The sum is log(7) on both sides, and 2 pi i more on the cut.
+  expect search("(z - i/3)(log(z - i/3 - 4) + log(7/(z - i/3 - 4)))").size == 1
+  expect search("z(log(z - 4) + log(7/(z - 4)))") fails :jump
 }
 
 type Doublings = Int where 0 <= it <= 8

@@ -140,6 +140,7 @@ spec fn is_crossed_by_jump(function: Formula, box: Rect) -> Bool {
 
 fn search_box(target: Target, grid: Grid, box: Rect) -> Outcome {
   claim if locate.Search.turns_around failed :jump { result is :uncertain(:jump) }
+  claim if locate.Search.jump_around failed :jump { result is :uncertain(:jump) }
 
   finest = grid.window.longer_side() * 1e-10
   :counted(locate.points_in(target, box, finest) catch doubt { return :uncertain(doubt) })

@@ -18,7 +18,7 @@ pub table Doubt | explanation: Str {
 pub fn Doubt.is_blind_spot(self) -> Bool { self is :undefined | :rounding }
 
 const most_noise = 0.05  // A value is only used if its error is a smaller share of it than this.
-const least_jump = 0.001  // The smallest jump that's detected, as a share of the value.
+pub const least_jump = 0.001  // The smallest jump that a walk detects, as a share of the value.
 const longest_step = 0.4  // This turns the hue by 24 degrees at most, so no quadrant is skipped.
 const most_strides = 20_000  // A walk that needs more is given up.
 
