@@ -808,3 +808,12 @@ test "two cuts side by side are uncertain all along" with scenarios {
       == CommandResult { stdout: from_afar }
   })
 }
+
+test "a forgotten formula is refused with --pi too, and the picture is kept" with scenarios {
+  with_tool(() => {
+    write_file("a.svg", "mine")
+    expect run_command("--pi --contour 'circle(0, 1)' -o a.svg")
+      == refusal("too few arguments for FORMULA: expected 1 (see --help)")
+    expect read_file("a.svg") == "mine"
+  })
+}
