@@ -145,6 +145,11 @@ fn main() -> u8 {
       and is_typed_for_out(given.out.text(), typed)
   }
 
+  // A run with no formula changes no file, whatever its options are.
+  claim before io.save {
+    last read_options returned given and (given.formula is not none or given.minus_pi)
+  }
+
   // With its stripes and markers on, the picture is still gray only where there's no value.
   claim before Picture.ppm(shown) {
     last parser.parse returned parsed and shown.is_gray_only_where_undefined(parsed)
