@@ -15,8 +15,9 @@
 5. A formula means what it would on a blackboard, or it's refused with the place of the mistake.
 6. The picture and the list show the same points.
 7. A formula that starts with a minus sign gives the same list and the same plot as that formula in
-   parentheses.
-8. The only file that a run creates or changes is the picture that the user named.
+   parentheses. The exception is the bare word `--pi`, which is the option unless it comes after `--`.
+8. The only file that a run creates or changes is the picture that the user named. A run with no
+   formula changes no file.
 9. A constant on a cut takes the same principal value however it's written: plainly, in polar form,
    or as a power or product.
 10. A constant that's farther from a cut than its rounding keeps its side.
@@ -70,4 +71,4 @@
 - A small residue or integral is written out, as `0.00000063i`. Its `within` is a power of ten.
 - `within` covers both parts of a number together. If it leaves room for either part's multiple of π
   but not for both, `--pi` writes the real part's.
-- `-pi` is a formula, and not a mistyped `--pi`. By rule 7, so is `--pi` itself if there's no other.
+- `-pi` is a formula, and not a mistyped `--pi`.

@@ -38,13 +38,12 @@ Options is cli.Cli {
   minus_pi as "-pi"
 }
 
-// Two formulas are spelled like the option --pi. Reading again, as for -sin(z), won't do for them:
+// The formula -pi is spelled like the option --pi. Reading again, as for -sin(z), won't do for it:
 // the built program's limits deny the picture unless Options accepts the words as they were typed.
 fn Options.formula_text(self) -> Text {
   match (@formula, @minus_pi) {
     (some(formula), false) => formula.text()
     (none, true) => "-pi"
-    (none, false) if @pi => "--pi"
     (none, false) => fail not_one_formula("few")
     (some(_), true) => fail not_one_formula("many")
   }

@@ -729,9 +729,15 @@ test "without a contour, --pi does nothing" with scenarios {
 }
 
 test "a formula may be spelled like --pi" with scenarios {
-  (words, formula) = each(("-pi", "-pi"), ("--pi -pi", "-pi"), ("--pi", "--pi"))
+  (words, formula) = each(
+    ("-pi", "-pi"),
+    ("--pi -pi", "-pi"),
+    ("-- --pi", "--pi"),
+    ("--pi -- --pi", "--pi"),
+    ("(--pi)", "(--pi)"),
+  )
   with_tool(() => {
-    expect run_command("{words} -s 8 -o a.svg")
+    expect run_command("-s 8 -o a.svg {words}")
       == CommandResult { stdout: "0 zeros, 0 poles, 0 uncertain boxes\n" }
     expect read_file("a.svg") is some(saved) and saved.contains("<title>f(z) = {formula}</title>")
   })

@@ -132,7 +132,7 @@ def any_formula_with_a_minus_paints_as_it_does_in_parentheses():
 
 def a_formula_that_looks_like_the_pi_option_paints_as_it_does_in_parentheses():
     # This needs the built program too.
-    for formula in "-pi", "--pi", "-pi i", "-pi/4", "--pi*z", "-sin(z)/z^2":
+    for formula in "-pi", "-pi i", "-pi/4", "--pi*z", "-sin(z)/z^2":
         for flags in [], [["--pi"]]:
             options = [["-s", "40"], ["-o", "a.ppm"], ["--contour", "circle(0, 1)"], *flags]
             expected = code, _, errors, files = run_alone(f"({formula})", *sum(options, []))
@@ -140,6 +140,16 @@ def a_formula_that_looks_like_the_pi_option_paints_as_it_does_in_parentheses():
             for at in range(len(options) + 1):
                 arguments = sum(options[:at] + [[formula]] + options[at:], [])
                 assert run_alone(*arguments) == expected, arguments
+
+
+def the_bare_word_pi_is_the_option_unless_it_follows_two_dashes():
+    options = ["--contour", "circle(0, 1)", "-s", "40", "-o", "a.ppm"]
+    refused = code, _, _, files = run_alone(*options)
+    assert (code, files) == (2, {})
+    for before, after in (["--pi"], []), ([], ["--pi"]), (["--pi"], ["--pi"]), ([], ["--pi", "--"]):
+        assert run_alone(*before, *options, *after) == refused, (before, after)
+    painted = code, _, _, files = run_alone("(--pi)", *options)
+    assert (code, list(files)) == (0, ["a.ppm"]) and run_alone(*options, "--", "--pi") == painted
 
 
 def the_largest_picture_is_written():
@@ -252,6 +262,7 @@ hundreds_of_points_are_each_within_their_bounds()
 a_formula_may_start_with_a_minus()
 any_formula_with_a_minus_paints_as_it_does_in_parentheses()
 a_formula_that_looks_like_the_pi_option_paints_as_it_does_in_parentheses()
+the_bare_word_pi_is_the_option_unless_it_follows_two_dashes()
 the_largest_picture_is_written()
 a_formula_as_long_as_a_command_line_does_not_crash()
 the_deepest_formula_is_painted_and_a_deeper_one_is_refused()
