@@ -823,3 +823,42 @@ test "a forgotten formula is refused with --pi too, and the picture is kept" wit
     expect read_file("a.svg") == "mine"
   })
 }
+
+test "a pole near a cut has a residue that covers the true one, or is uncertain" with scenarios {
+  formula =
+    each("1/(z+0.1-0.05i)^12+log(z)", "1/(z+0.1-0.05i)^11+sqrt(z)", "1/(z+0.05-0.03i)^8+z^2 log(z)")
+  with_tool(() => {
+    printed = run_command("'{formula}' --contour 'circle(0, 1)' -s 8 -o a.ppm").stdout
+    [_, inside] = printed.lines().filter(line => line.starts_with("pole "))
+      else panic("the pole isn't in both tables")
+
+    residue = inside.words().list()[5..]
+    expect residue is ["uncertain"] or residue is ["0", _]
+  })
+}
+
+test "a pole beside a cut keeps all the digits of its residue" with scenarios {
+  expected = """
+    1 zero, 1 pole (2 by order), 65 uncertain boxes
+
+    kind  order  turns  re  im   within
+    zero  1      +1     1   0    1e-8
+    pole  2      -2     -1  0.1  1e-8
+
+    uncertain  left  right  bottom   top     why
+    65 boxes   -2    0.018  -0.0113  0.0197  the function jumps here
+
+    turns along the contour: -2
+    turns of the points inside: -2
+    integral: 0.62209756-6.22097555i within 1e-8
+
+    inside  order  loops  re  im   residue                 within
+    pole    2      +1     -1  0.1  -0.99009901-0.0990099i  1e-8
+
+    """
+
+  with_tool(() => {
+    expect run_command("'log(z)/(z+1-0.1i)^2' --contour 'circle(-1+0.1i, 0.05)' -s 40 -o a.ppm")
+      == CommandResult { stdout: expected }
+  })
+}
