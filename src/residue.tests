@@ -45,3 +45,40 @@ test "a residue takes in nothing of a cut that passes by" {
   found = residue_of("1/(z + 1 - 0.3i)^{each(2..30 )} + log(z)", Complex(-1, 0.3))
   expect found is none or is_true(found, 0, 0, 1e6)
 }
+
+type Faintness = Int where 0 <= it <= 8
+
+test "no cut gets into a residue, however near or faint it is" (
+  along: u8,
+  away: u8,
+  order: Order,
+  faintness: Faintness,
+) {
+  set_time_limit(120s)
+  place = Complex(-F64(along) / 256 - 0.05, F64(away) / 1024 + 0.002)
+  jumper = ["log(z)", "sqrt(z)", "z^2 log(z)", "z^i", "asin(1 - z)", "atan(i - iz)"][away % 6]
+  found = residue_of("1/(z - ({place.re} + {place.im}i))^{order} + 1e-{faintness}{jumper}", place)
+  expect found is none or is_true(found, if order == 1 { 1 } else { 0 }, 0, F64.infinity())
+}
+
+test "a residue takes in nothing of a cut that the pole drowns out on every circle" {
+  place = Complex(-1, 0.01)
+  found = residue_of("1/(z + 1 - 0.01i)^12 + exp(-1000(z + 1)^2) log(z)", place)
+  expect is_true(found, 0, 0, F64.infinity())
+}
+
+test "a branch point that's faint enough to pass for a pole has no residue" {
+  expect residue_of(each("1/z^6 + log(z)", "1e12 z^(-1.00000000001)"), complex.zero) is none
+}
+
+test "a pole has its residue at the end of a cut that closes, however that's written" {
+  text = each(
+    "cos(z^1.5)/z",
+    "sin(sqrt(z))/z^1.5",
+    "(1 + z^2.5)(1 - z^2.5)/z",
+    "(1/z + sqrt(z))(1/z - sqrt(z)) + 1/z",
+    "1/z + 0log(z)",
+  )
+
+  expect is_true(residue_of(text, complex.zero), 1, 0)
+}
