@@ -23,7 +23,8 @@
 10. A constant that's farther from a cut than its rounding keeps its side.
 11. The turns along a contour equal the turns of the points inside, or the report says that one of
     them is uncertain or incomplete.
-12. A printed residue or integral is within its `within` of the true one, even close to a pole.
+12. A printed residue or integral is within its `within` of the true one, even close to a pole, or
+    near a cut that's too faint to be striped.
 13. The contour that's drawn is the one that's measured, in the same direction.
 14. An SVG shows the integral just as the report writes it. `--pi` changes nothing else in either
     picture, and nothing that's printed but the integral and the residues.

@@ -117,8 +117,8 @@ fn Search.turns_around(self, box: Rect) -> Int { winding.turns_around(@target.fu
 fn Search.jump_around(self, box: Rect) -> F64 {
   if @target.seams.is_empty() { return 0 }
   edge = contour.polygon(box.corners())
-  steps = seams.steps_across(@target.seams, edge.pieces, edge.blur, @side * closest_jumps / 4)
-  jump = steps.map(step => seams.jump_in(@target.function, step)).max() else 0
+  crossings = seams.crossings(@target.function, @target.seams, edge, @side * closest_jumps / 4)
+  jump = crossings.map(sides => sides.jump()).max() else 0
   if jump >= winding.least_jump { fail Doubt.jump }
   jump
 }

@@ -833,7 +833,7 @@ test "a pole near a cut has a residue that covers the true one, or is uncertain"
       else panic("the pole isn't in both tables")
 
     residue = inside.words().list()[5..]
-    expect residue is ["uncertain"] or residue is ["0", _]
+    expect residue is ["uncertain", "-"] or residue is ["0", _]
   })
 }
 

@@ -8,32 +8,53 @@ import ./formula { Formula }
 import ./integral
 import ./locate { Point, Target }
 import ./plane { Rect }
+import ./seams
 import ./winding
 
-const most_stalls = 4  // How many circles in a row may do no better, as errors don't fall evenly.
+const most_stalls = 4   // How many circles in a row may do no better, as errors don't fall evenly.
+const most_skips = 100  // How many may cross a cut. It can take a larger one to see that it closes.
 
 // The function has to be analytic. Returns none if no number can be trusted.
 pub fn at(target: Target, pole: Point) -> Estimate? {
-  var best = try inside(target.function, contour.polygon(pole.box.corners()))
-  var counts = hazard_counts(target, pole.box), radius = pole.box.diagonal(), stalls = 0
-  while best.error > integral.small_error and stalls < most_stalls {
+  edge = contour.polygon(pole.box.corners())
+  var best: Estimate? = none
+  if not crosses_cut(target, edge) { best = try inside(target.function, edge) }
+  var counts = hazard_counts(target, pole.box), radius = pole.box.diagonal(), stalls = 0, skips = 0
+  while stalls < most_stalls and skips < most_skips {
+    if best is some(found) and found.error <= integral.small_error { break }
+
     // The hazards also show what isn't listed, as it's past the window's edge or too faint.
     wider = hazard_counts(target, Rect.square_around(pole.box.center(), radius))
     if any at, count in counts { count is not none and wider[at] != count } { break }
-    next = inside(target.function, contour.circle(pole.box.center(), radius)) else break
+    circle = contour.circle(pole.box.center(), radius)
+    counts = wider
+    radius *= 1 + 4 / F64(8 + pole.order())  // The error falls by no more than about 50 times.
+    if crosses_cut(target, circle) {
+      skips += 1
+      continue
+    }
 
-    // If they differ, this circle crosses a cut. Unless that's glaring, the last one may have too.
-    surprise = (next.value - best.value).abs() / (next.error + best.error)
+    next = inside(target.function, circle) else break
+    so_far = best else next
+
+    // If they differ, this circle takes in something else. Unless that's glaring, the last one may
+    // have too.
+    surprise = (next.value - so_far.value).abs() / (next.error + so_far.error)
     if surprise > 1000 { break }
     if surprise > 1 { return none }
 
-    stalls = if next.error < 0.9 * best.error { 0 } else { stalls + 1 }
-    if next.error < best.error { best = next }
-    counts = wider
-    radius *= 1 + 4 / F64(8 + pole.order())  // The error falls by no more than about 50 times.
+    stalls = if next.error < 0.9 * so_far.error { 0 } else { stalls + 1 }
+    best = if next.error < so_far.error { next } else { so_far }
   }
 
   best
+}
+
+// The integral around such a path is no residue, even if the jump is far too small to see there.
+fn crosses_cut(target: Target, path: Contour) -> Bool {
+  finest = path.pieces[0].length() / 10_000
+  crossings = seams.crossings(target.function, target.seams, path, finest) catch _ { return true }
+  crossings.any(sides => sides.has_cut())
 }
 
 // The sum of the residues inside a path.

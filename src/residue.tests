@@ -58,7 +58,8 @@ test "no cut gets into a residue, however near or faint it is" (
   place = Complex(-F64(along) / 256 - 0.05, F64(away) / 1024 + 0.002)
   jumper = ["log(z)", "sqrt(z)", "z^2 log(z)", "z^i", "asin(1 - z)", "atan(i - iz)"][away % 6]
   found = residue_of("1/(z - ({place.re} + {place.im}i))^{order} + 1e-{faintness}{jumper}", place)
-  expect found is none or is_true(found, if order == 1 { 1 } else { 0 }, 0, F64.infinity())
+  most_error = if order <= 2 { 1e-8 } else { F64.infinity() }
+  expect is_true(found, if order == 1 { 1 } else { 0 }, 0, most_error)
 }
 
 test "a residue takes in nothing of a cut that the pole drowns out on every circle" {

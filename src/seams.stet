@@ -1,12 +1,13 @@
 // A walk only sees a jump that stands out among its samples. But the formula shows where each cut
 // runs, so the function can be compared just on either side of it, where its slope hides nothing.
 import ./complex { Complex }
+import ./contour { Contour }
 import ./cuts { Cut }
 import ./estimate
 import ./features
 import ./formula { Formula }
 import ./piece { Piece }
-import ./winding { Doubt }
+import ./sides { Sides }
 
 // The places where part of a formula has its argument on a cut. The whole formula may jump there,
 // or may close the cut again, as cos(sqrt(z)) does.
@@ -40,15 +41,16 @@ fn add(cut: Cut, argument: Formula, edit seams: List<Seam>) {
 
 type Scan { seams: [Seam], blur: F64, finest: F64, steps: List<Piece> = [] }
 
-// Returns a tiny step across each place where a path crosses a seam, and perhaps some that cross
-// none. It may miss two crossings that are closer together than `finest`.
-pub fn steps_across(seams: [Seam], pieces: [Piece], blur: F64, finest: F64) -> List<Piece> {
-  var scan = Scan { seams, blur, finest: max(finest, blur) }
+// Returns the function's values on both sides of each place where a path crosses one of its seams,
+// and perhaps at some other places. It may miss two crossings that are closer together than
+// `finest`.
+pub fn crossings(function: Formula, seams: [Seam], path: Contour, finest: F64) -> List<Sides> {
+  var scan = Scan { seams, blur: path.blur, finest: max(finest, path.blur) }
   for seam in seams {
-    for part in pieces { scan.along(seam, part) }
+    for part in path.pieces { scan.along(seam, part) }
   }
 
-  scan.steps
+  scan.steps.map(step => sides.of(function, step))
 }
 
 fn Scan.along(edit self, seam: Seam, part: Piece) {
@@ -99,15 +101,4 @@ fn Seam.is_clear_of(self, part: Piece, margin: F64 = 0) -> Bool {
   [part.from, part.to].all(z => {
     estimate.of(@argument, z, margin) is some(found) and @cut.distance_to(found.value) > found.error
   })
-}
-
-// How far the function jumps in a step, as a share of its value, or 0 unless that's clear of
-// rounding. Fails with a Doubt if it's undefined at either end.
-pub fn jump_in(function: Formula, step: Piece) -> F64 {
-  // Each error covers a move to the middle, so what's left over isn't slope.
-  before = estimate.of(function, step.from, step.length() / 2) else fail Doubt.undefined
-  after = estimate.of(function, step.to, step.length() / 2) else fail Doubt.undefined
-  change = (after.value - before.value).abs()
-  if not (change > 2 * (before.error + after.error)) { return 0 }
-  change / max(before.value.abs(), after.value.abs())
 }
