@@ -207,11 +207,10 @@ fn faint_cut(jumper: Str, strength: F64, end: Spot, angle: u8) -> Text {
   "(1 + {strength}{jumper.replace("#", "((z - ({z.re} + {z.im}i))exp({angle}i)/2)")})"
 }
 
-test "a box that a faint cut crosses has no points" (end: Spot, angle: u8) {
+test "a box that a faint cut crosses has no points" (end: Spot, angle: u8, choice: u8) {
   points = each("z", "z^-3", "((z - 0.7)/(z + 0.7))")
-  for jumper in jumpers {
-    expect search("{points}{faint_cut(jumper, 2e-9, end, angle)}", 1e-4) fails :jump
-  }
+  jumper = jumpers[choice % jumpers.size]
+  expect search("{points}{faint_cut(jumper, 2e-9, end, angle)}", 1e-4) fails :jump
 }
 
 test "a faint cut is the reason that's given, though it also makes a point seem singular" {
