@@ -862,3 +862,42 @@ test "a pole beside a cut keeps all the digits of its residue" with scenarios {
       == CommandResult { stdout: expected }
   })
 }
+
+test "a constant that has lost its digits makes no zero" with scenarios {
+  expected = """
+    0 zeros, 0 poles, 16,641 uncertain boxes
+
+    uncertain     left  right  bottom  top  why
+    16,641 boxes  -2    2      -2      2    values here are lost in rounding
+
+    """
+
+  formula = each("z-1e8sqrt(1-cos(1e-8))", "z-sqrt(1e20+1-1e20)", "z^(1e17+1-1e17)")
+  with_tool(() => {
+    expect run_command("{formula} -s 40 -o a.ppm") == CommandResult { stdout: expected }
+  })
+}
+
+test "arithmetic on small whole numbers is exact" with scenarios {
+  expected = """
+    1 zero, 1 pole (2 by order), 0 uncertain boxes
+
+    kind  order  turns  re  im  within
+    zero  1      +1     1   0   1e-8
+    pole  2      -2     0   0   1e-8
+
+    turns along the contour: -2
+    turns of the points inside: -2
+    integral: 9.42477796i within 1e-8
+
+    inside  order  loops  re  im  residue  within
+    pole    2      +1     0   0   1.5      1e-8
+
+    """
+
+  formula = "(z-1-sqrt(2^2-4))cos(sqrt(z))/z^(3-1)"
+  with_tool(() => {
+    expect run_command("{formula} --contour 'circle(0, 0.5)' -s 40 -o a.ppm")
+      == CommandResult { stdout: expected }
+  })
+}
