@@ -91,3 +91,54 @@ test "a constant that has lost most of its digits gains no certainty at the end 
   :constant(value, error) = parser.parse("acos({meant} + 1e14i sin(pi))") else panic("it has no z")
   expect value_of("acos#", meant) is some(exact) and (value - exact).abs() <= error
 }
+
+fn estimate_of(pattern: Str, constant: Str) -> estimate.Estimate? {
+  estimate.of(parser.parse(pattern.replace("#", "({constant})")), Complex(0.75, -0.5), 0)
+}
+
+// An undefined value, or an error that's NaN, claims nothing.
+fn is_off(found: estimate.Estimate?, truth: Complex?) -> Bool {
+  found is some(near) and truth is some(exact) and (near.value - exact).abs() > near.error
+}
+
+const powers: List<Text> = [
+  "#^0.5", "#^2.5", "#^-2.5", "#^i", "#^3", "#^z", "0^#", "2^#", "z^#", "(z/9)^#", "exp(#z)",
+]
+
+test "the error covers the digits that a constant has lost, wherever it lands" (lost: i8) {
+  left = each("0", "1", "-1", "2", "0.5", "1e-30", "-100.5", "100", "100i")
+  for pattern in Function.all.map(function => "{function.name}#") + powers {
+    found = estimate_of(pattern, "1e20 + {lost}.25 - 1e20 + {left}")
+    expect not is_off(found, value_of(pattern, "{lost}.25 + {left}"))
+  }
+}
+
+test "the error covers digits that are lost in reading a number, or that are small" {
+  for (pattern, constant, truth) in [
+    ("sqrt#", "1.0000000000000001 - 1", 1e-8),
+    ("sqrt#", "9007199254740993 - 9007199254740992", 1.0),
+    ("sqrt#", "2^53 + 1 - 2^53", 1.0),
+    ("sqrt#", "94906267*94906267 - 94906266*94906268", 1.0),
+    ("sqrt#", "2^(2 + 1e-16) - 4", 1.665e-8),
+    ("sqrt#", "1e-400", 1e-200),
+    ("#^1e-5", "sin(pi)", 0.0),
+    ("acos#", "1 + 1e8(cos(1e-8) - 1)", 1e-4),
+  ] {
+    expect not is_off(estimate_of(pattern, constant), Complex(truth, 0))
+  }
+}
+
+test "arithmetic on small whole numbers is as exact as its result" (a: u8, b: i8) {
+  nothing = each(
+    "{a}^2 - {a}*{a}",
+    "({a} + {b}i)({a} - {b}i) - {a}^2 - ({b})^2",
+    "{b}/7 - 2*{b}/14",
+    "({a}/2)^2 - 0.25*{a}^2",
+    "1e15 + {a} - 1e15 - {a}",
+    "sqrt({a}^2) - {a}",
+  )
+
+  for pattern in ["sqrt#", "#^(1/3)", "sqrt(sqrt#)", "acos(# + 1)", "z^(# + {b})"] {
+    expect estimate_of(pattern, nothing) == estimate_of(pattern, "0")
+  }
+}
