@@ -45,7 +45,11 @@
 - A constant's rounding counts too, so `(e^(i pi) + 1)z` is uncertain all over, as `z - z` is.
 - A constant that's within its rounding of ±1 or ±i, where a cut ends, counts as just that point. So
   `acos(e^(i pi))` is as exact as `acos(-1)`, and `atan(e^(i pi/2))` is undefined, as `atan(i)` is.
-  It has to be within 1e-12 too, or one that has lost its digits would put a marker on a false zero.
+  It has to be within 1e-12 too, and have at most 1e-9 of rounding, or one that has lost its digits
+  would put a marker on a false zero.
+- A root or a power of 0 is only exact if that 0 comes from `+ - * /`, whole powers and roots of
+  perfect squares, on numbers whose numerators and denominators stay under 4e15. Any other 0 has its
+  rounding, so the zero of `z-sqrt(pi-pi)` is only placed within 0.00001.
 - A box with more than some 50 points, or whose hue turns thousands of times, is uncertain.
 - A box is uncertain if a divisor overflows there, even the cosine behind a `tan`.
 - Where rounding or overflow hides the hue around a point, it's still found if the patch is at most

@@ -85,7 +85,7 @@ fn parse_polygon(edit input: Scanner) -> Contour {
 
 fn parse_value(edit input: Scanner) -> Estimate {
   start = next_offset(edit input)
-  :constant(value, error) = parser.parse_next(edit input)
+  :constant(value, error, _) = parser.parse_next(edit input)
     else fail input.error_at(start, "this has to be a constant, with no z")
 
   if not (value.is_finite() and error.is_finite()) {

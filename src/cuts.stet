@@ -9,6 +9,11 @@ pub type Cut = below_zero | beyond_one | beyond_i
 // gain a false certainty if it were moved there from any farther away than this.
 const farthest_from_end = 1e-12
 
+// Whether a constant is just ±1. One that only came out there by losing digits isn't.
+pub fn counts_as_end(z: Complex, error: F64) -> Bool {
+  (z == complex.one or z == -complex.one) and error <= 1e-9
+}
+
 // How far z is from the cut's axis, with a sign for its side.
 pub fn Cut.height_of(self, z: Complex) -> F64 {
   if self == :beyond_i { z.re } else { z.im }

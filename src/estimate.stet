@@ -1,5 +1,6 @@
 // A formula's value, with a measure of how wrong it may be. Near 1, z^3 - 3z^2 + 3z - 1 is nothing
 // but rounding, and without this its random hues would pass for jumps, zeros and poles.
+import math { pi }
 import ./complex { Complex }
 import ./formula { Formula, Function, Operator }
 
@@ -11,7 +12,7 @@ pub data Estimate { value: Complex, error: F64 }
 pub fn of(function: Formula, z: Complex, blur: F64) -> Estimate? {
   step = match function {
     :z => Estimate { value: z, error: blur }
-    :constant(value, error) => Estimate { value, error }
+    :constant(value, error, _) => Estimate { value, error }
     :binary(operator, left, right) =>
       operate(operator, try of(left, z, blur), try of(right, z, blur))
     :whole_power(base, exponent) => raise(try of(base, z, blur), exponent)
@@ -37,12 +38,27 @@ pub fn operate(operator: Operator, left: Estimate, right: Estimate) -> Estimate 
     :over => (left.error + value.abs() * right.error) / max(right.value.abs() - right.error, 0)
     :power => {
       from_base = right.value.abs() * (left.error / left.value.abs())
-      value.abs() * (from_base + left.value.ln().abs() * right.error)
+      share = from_base + left.value.ln().abs() * right.error
+      is_wild = left.is_lost() or (share > 1 and right.is_lost())
+      max(value.abs() * share, if is_wild { largest_power(left, right) } else { 0 })
     }
   }
 
   Estimate { value, error }
 }
+
+// The largest that a power can be, wherever its base and its exponent are within their errors.
+pub fn largest_power(base: Estimate, exponent: Estimate) -> F64 {
+  size = base.value.abs()
+  (low, high) = (max(size - base.error, 0).ln(), (size + base.error).ln())
+  (least, most) = (exponent.value.re - exponent.error, exponent.value.re + exponent.error)
+  from_size = max(max(low * least, low * most), max(high * least, high * most))
+  (from_size + pi * (exponent.value.im.abs() + exponent.error)).exp()
+}
+
+// Whether it's nothing but error. A function may be flat at such a value, and steep at the true
+// one.
+fn Estimate.is_lost(self) -> Bool { @error > @value.abs() }
 
 pub fn raise(base: Estimate, exponent: i32) -> Estimate {
   size = base.value.abs()
@@ -53,7 +69,19 @@ pub fn raise(base: Estimate, exponent: i32) -> Estimate {
 
 pub fn apply(function: Function, argument: Estimate) -> Estimate {
   value = function.apply(argument.value)
+  if argument.error > 1 and argument.is_lost() and can_outrun_slope(function) {
+    return Estimate { value, error: F64.infinity() }
+  }
+
   Estimate { value, error: slope(function, argument.value, value) * argument.error }
+}
+
+// Whether a long move can change the function by far more than its slope at the start would.
+table can_outrun_slope(function: Function) -> Bool {
+  :exp or :sin or :cos or :sinh or :cosh => true
+  :tan or :tanh or :atan or :gamma       => true
+  :log or :sqrt or :asin or :acos        => false
+  :conj or :re or :im or :abs or :arg    => false
 }
 
 // The size of the function's derivative at z, where its value is `value`, or something larger.

@@ -35,7 +35,7 @@ fn places_on(part: Piece) -> [Complex; 5] {
 fn follow(function: Formula, places: [Complex]) -> Track? {
   match function {
     :z => places.map(z => Estimate { value: z, error: 0 }.rounded())
-    :constant(value, error) => List.filled(places.size, Estimate { value, error }.rounded())
+    :constant(value, error, _) => List.filled(places.size, Estimate { value, error }.rounded())
     :binary(operator, left, right) =>
       operate(operator, try follow(left, places), try follow(right, places), right)
     :whole_power(base, exponent) => raise(try follow(base, places), exponent, base)

@@ -1,7 +1,8 @@
 // A function of z, as a tree, and its value at a point.
 import ./complex { Complex }
 import ./cuts { Cut }
-import ./estimate
+import ./estimate { Estimate }
+import ./fraction { Fraction }
 
 pub type Operator = plus | minus | times | over | power
 
@@ -27,16 +28,22 @@ pub type Function =
 
 pub type Formula =
   | z
-  | constant(Complex, error: F64)  // The error is what working it out may have cost.
+  | constant(Complex, error: F64, exact: Fraction?)  // The error is what floats may have cost it.
   | binary(Operator, Formula, Formula)
   | whole_power(Formula, i32)
   | call(Function, Formula)
 
-pub fn number(value: Complex) -> Formula { :constant(value, 0) }
+pub fn number(value: Complex) -> Formula { :constant(value, 0, fraction.whole(value)) }
 
 // Joins two formulas, and works out the result now if neither depends on z.
 pub fn combine(operator: Operator, take left: Formula, take right: Formula) -> Formula {
-  is_constant = left is :constant(_, _) and right is :constant(_, _)
+  is_constant = left is :constant(_, _, _) and right is :constant(_, _, _)
+  exact = if (left.exact(), right.exact()) is (some(first), some(second)) {
+    fraction.operate(operator, first, second)
+  } else {
+    none
+  }
+
   if operator == :power { left.snap_to(:below_zero) }
   joined: Formula = if operator == :power and right.whole_number() is some(exponent) {
     :whole_power(left, exponent)
@@ -44,15 +51,16 @@ pub fn combine(operator: Operator, take left: Formula, take right: Formula) -> F
     :binary(operator, left, right)
   }
 
-  if is_constant { joined.as_constant() } else { joined }
+  if is_constant { joined.as_constant(exact) } else { joined }
 }
 
 // Applies a function, and works out the result now if its argument doesn't depend on z.
 pub fn call(function: Function, take argument: Formula) -> Formula {
-  is_constant = argument is :constant(_, _)
+  is_constant = argument is :constant(_, _, _)
+  exact = if function == :sqrt { argument.exact()?.sqrt() } else { none }
   if cut_of(function) is some(cut) { argument.snap_to(cut) }
   applied: Formula = :call(function, argument)
-  if is_constant { applied.as_constant() } else { applied }
+  if is_constant { applied.as_constant(exact) } else { applied }
 }
 
 pub table cut_of(function: Function) -> Cut? {
@@ -66,34 +74,58 @@ pub table cut_of(function: Function) -> Cut? {
 
 // A constant that's within its own rounding of the cut counts as on it. It keeps its error.
 fn Formula.snap_to(edit self, cut: Cut) {
-  if self is :constant(value, error) { self = :constant(cut.snap(value, error), error) }
-}
-
-fn Formula.as_constant(self) -> Formula {
-  found = estimate.of(self, complex.zero, 0) else return number(Complex(F64.nan(), F64.nan()))
-  :constant(found.value, if @is_on_branch_point() { 0 } else { found.error })
-}
-
-// The slope is infinite there, but whoever types acos(-1) means just that point.
-fn Formula.is_on_branch_point(self) -> Bool {
-  match self {
-    :call(:sqrt, :constant(value, _)) | :binary(:power, :constant(value, _), _) =>
-      value == complex.zero
-    :call(:asin | :acos, :constant(value, _)) => value == complex.one or value == -complex.one
-    else => false
+  if self is :constant(value, error, exact) {
+    self = :constant(cut.snap(value, error), error, exact)
   }
 }
 
+fn Formula.as_constant(self, exact: Fraction?) -> Formula {
+  found = estimate.of(self, complex.zero, 0) else return number(Complex(F64.nan(), F64.nan()))
+  :constant(found.value, @error_on_branch_point() else found.error, exact)
+}
+
+fn Formula.exact(self) -> Fraction? {
+  if self is :constant(_, _, exact) { exact } else { none }
+}
+
+// A constant's value, with no error if it's known to be just that whole number.
+fn Formula.as_estimate(self) -> Estimate? {
+  :constant(value, error, exact) = self else return none
+  if exact?.as_whole() == value {
+    Estimate { value, error: 0 }
+  } else {
+    Estimate { value, error }.rounded()
+  }
+}
+
+// The slope is infinite there, so it can't give the error. Returns none anywhere else.
+fn Formula.error_on_branch_point(self) -> F64? {
+  match self {
+    :call(:sqrt, base) if base.as_estimate() is some(found) and found.value == complex.zero =>
+      found.error.sqrt()
+    :binary(:power, base, exponent)
+      if base.as_estimate() is some(found) and found.value == complex.zero =>
+        estimate.largest_power(found, try exponent.as_estimate())
+    // Whoever types acos(e^(i pi)) means just that point.
+    :call(:asin | :acos, argument)
+      if argument.as_estimate() is some(found) and cuts.counts_as_end(found.value, found.error) =>
+        0.0
+    else => none
+  }
+}
+
+// An exponent that only came out whole by losing digits isn't one.
 fn Formula.whole_number(self) -> i32? {
-  :constant(value, _) = self else return none
+  Estimate { value, error } = try @as_estimate()
   if value.im != 0 or value.re != value.re.round() { return none }
+  if not (error <= 16 * F64.epsilon() * value.abs()) { return none }
   i32.of(try value.re.to_int())
 }
 
 // Whether it's free of the functions that can turn the hue backward around a zero, or not at all.
 pub fn Formula.is_analytic(self) -> Bool {
   match self {
-    :z | :constant(_, _) => true
+    :z | :constant(_, _, _) => true
     :binary(_, left, right) => left.is_analytic() and right.is_analytic()
     :whole_power(base, _) => base.is_analytic()
     :call(:conj | :re | :im | :abs | :arg, _) => false
@@ -106,7 +138,7 @@ pub fn Formula.is_analytic(self) -> Bool {
 pub fn Formula.value_at(self, z: Complex) -> Complex? {
   value = match self {
     :z => z
-    :constant(constant, _) => constant
+    :constant(constant, _, _) => constant
     :binary(operator, left, right) => operator.apply(try left.value_at(z), try right.value_at(z))
     :whole_power(base, exponent) => (try base.value_at(z)).whole_power(exponent)
     :call(function, argument) => function.apply(try argument.value_at(z))

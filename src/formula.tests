@@ -73,7 +73,7 @@ test "a constant that's nothing but rounding keeps its value and its doubt" (n: 
   for text in [noise, "i{noise}", "(i - 1){noise}", "1e17(i - 1){noise}"] {
     argument = parser.parse(text)
     unfolded = estimate.of(:call(function, argument), complex.zero, 0) else panic("it's defined")
-    expect call(function, argument) == :constant(unfolded.value, unfolded.error)
+    expect call(function, argument) == :constant(unfolded.value, unfolded.error, none)
   }
 }
 
@@ -88,7 +88,8 @@ test "a constant at ±1 or ±i is that very point, however it's written" (turns:
 
 test "a constant that has lost most of its digits gains no certainty at the end of a cut" {
   meant = each("0.9", "-0.9", "1.1", "1 + 0.1i")
-  :constant(value, error) = parser.parse("acos({meant} + 1e14i sin(pi))") else panic("it has no z")
+  :constant(value, error, _) =
+    parser.parse("acos({meant} + 1e14i sin(pi))") else panic("it has no z")
   expect value_of("acos#", meant) is some(exact) and (value - exact).abs() <= error
 }
 

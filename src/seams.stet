@@ -21,7 +21,7 @@ pub fn of(function: Formula) -> List<Seam> {
 
 fn collect(function: Formula, edit seams: List<Seam>) {
   match function {
-    :z | :constant(_, _) => {}
+    :z | :constant(_, _, _) => {}
     :binary(operator, left, right) => {
       if operator == :power { add(:below_zero, left, edit seams) }
       collect(left, edit seams)
@@ -36,7 +36,7 @@ fn collect(function: Formula, edit seams: List<Seam>) {
 }
 
 fn add(cut: Cut, argument: Formula, edit seams: List<Seam>) {
-  if argument is not :constant(_, _) { _ = seams.push_unique(Seam { cut, argument }) }
+  if argument is not :constant(_, _, _) { _ = seams.push_unique(Seam { cut, argument }) }
 }
 
 type Scan { seams: [Seam], blur: F64, finest: F64, steps: List<Piece> = [] }
