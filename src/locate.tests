@@ -224,6 +224,10 @@ test "a jump of a billionth is the least that costs a box its points" (end: Spot
   expect search(faint_cut("log#/(2pi)", 0.0009, end, angle), 1e-4).is_empty()
 }
 
+test "a faint cut is found, however far away it starts" {
+  expect search("z^-3 (1 + 1e-9 log(z - 1e{each(1..=12)}))") fails :jump
+}
+
 test "a branch point is no pole, even if its faint cut is wholly inside the box" {
   expect search("(1 + 1e-6 log((z - 0.3)/z))/z^3", 1e-3) fails :jump
 }
@@ -274,7 +278,11 @@ test "two cuts a thousandth of a box apart or more are found" (
   }
 
   // One argument can cross its cut and come back, too.
-  for height in ["im{w}(im{w} + {gap})", "cos(200*{gap}) - cos(400im{w} + 200*{gap})"] {
+  for height in [
+    "im{w}(im{w} + {gap})",
+    "1 - 2exp(-(im{w}/{gap})^2)",
+    "cos(200*{gap}) - cos(400im{w} + 200*{gap})",
+  ] {
     expect search("1 + 0.0011sqrt(i({height}) - 1)") fails :jump
   }
 }

@@ -77,12 +77,15 @@ fn Seam.crossing_in(self, part: Piece, blur: F64) -> Complex {
 
 // Two cuts that close each other may be a rounding apart, and the sliver between them is no jump.
 // So a step is long enough to be sure of each seam's side, except for any that it just runs along.
+// Otherwise it's as short as it can be, since the function's slope could hide a faint jump.
 fn Scan.step_at(self, crossed: Seam, z: Complex, direction: Complex) -> Piece {
   longest = step_through(z, direction * @finest)
   to_clear = @seams.filter(seam => seam == crossed or seam.is_clear_of(longest))
+  is_alone = @seams.all(seam => seam == crossed or seam.is_clear_of(longest, 2 * @finest))
   var reach = @blur
   while reach < @finest {
     step = step_through(z, direction * reach)
+    if is_alone and crossed.runs_through(step) { return step }
     if to_clear.all(seam => seam.is_clear_of(step)) { return step }
     reach *= 2
   }
@@ -92,8 +95,14 @@ fn Scan.step_at(self, crossed: Seam, z: Complex, direction: Complex) -> Piece {
 
 fn step_through(z: Complex, half: Complex) -> Piece { Piece { from: z - half, to: z + half } }
 
-fn Seam.is_above(self, z: Complex) -> Bool {
-  @argument.value_at(z) is some(value) and @cut.height_of(value) >= 0
+fn Seam.height_at(self, z: Complex) -> F64? { @cut.height_of(try @argument.value_at(z)) }
+
+fn Seam.is_above(self, z: Complex) -> Bool { @height_at(z) is some(height) and height >= 0 }
+
+// An end that's right on the cut won't do, since functions differ on which side that counts as.
+fn Seam.runs_through(self, step: Piece) -> Bool {
+  (some(first), some(second)) = (@height_at(step.from), @height_at(step.to)) else return false
+  min(first, second) < 0 < max(first, second)
 }
 
 // Whether both ends of a piece are farther from it than rounding and this margin.
