@@ -60,7 +60,9 @@ fn Scan.along(edit self, seam: Seam, part: Piece) {
   if part.length() > @finest {
     for half in part.cut() { @along(seam, half) }
   } else if seam.is_above(part.from) != seam.is_above(part.to) {
-    @steps.push(@step_at(seam, seam.crossing_in(part, @blur), part.velocity(0.5) / part.length()))
+    z = seam.crossing_in(part, @blur)
+    if @steps.any(step => step.distance_to(z) <= @blur) { return }  // Seams often share a line.
+    @steps.push(@step_at(seam, z, part.velocity(0.5) / part.length()))
   }
 }
 
