@@ -1,21 +1,17 @@
 # Notes
 
-## Open questions about the spec
-- Should `--pi` widen `within`? A part can be within 0.000001 of a multiple of π, and yet farther from
-  it than its `within`: the residue of `3.141593/z` isn't `pi` within 1e-8. Rule 12 outranks the
-  option, and `within` isn't to change, so for now such a part keeps its decimals.
-
 ## Rules that must always hold
 1. A marker stands on a real zero or pole, and its order is the whole number of turns that the hue
    makes around it.
-2. A box that a detected jump crosses is reported as uncertain, and gets no marker. In a box that
-   would have one, a jump of a billionth of the value is enough.
+2. A box that a detected jump crosses is reported as uncertain, and gets no marker. So a box that a
+   cut crosses has no marker and doesn't look empty, within the limits that README.md gives.
 3. No turn goes missing. The points in a box add up to the turns around it, or it's uncertain.
 4. An undefined value has a color that no other value has, and it changes no pixel but its own.
 5. A formula means what it would on a blackboard, or it's refused with the place of the mistake.
 6. The picture and the list show the same points.
 7. A formula that starts with a minus sign gives the same list and the same plot as that formula in
-   parentheses. The exception is the bare word `--pi`, which is the option unless it comes after `--`.
+   parentheses. The exception is the bare word `--pi`, which is the option unless it comes
+   after `--`.
 8. The only file that a run creates or changes is the picture that the user named. A run with no
    formula changes no file.
 9. A constant on a cut takes the same principal value however it's written: plainly, in polar form,
@@ -24,7 +20,7 @@
 11. The turns along a contour equal the turns of the points inside, or the report says that one of
     them is uncertain or incomplete.
 12. A printed residue or integral is within its `within` of the true one, even close to a pole, or
-    near a cut that's too faint to be striped.
+    near a cut that's too faint to be striped. `--pi` never widens `within`.
 13. The contour that's drawn is the one that's measured, in the same direction.
 14. An SVG shows the integral just as the report writes it. `--pi` changes nothing else in either
     picture, and nothing that's printed but the integral and the residues.
@@ -50,6 +46,8 @@
 - A root or a power of 0 is only exact if that 0 comes from `+ - * /`, whole powers and roots of
   perfect squares, on numbers whose numerators and denominators stay under 4e15. Any other 0 has its
   rounding, so the zero of `z-sqrt(pi-pi)` is only placed within 0.00001.
+- An exponent that comes out whole only counts as whole if it's exact in that way, or has lost no
+  more than its last digit.
 - A box with more than some 50 points, or whose hue turns thousands of times, is uncertain.
 - A box is uncertain if a divisor overflows there, even the cosine behind a `tan`.
 - Where rounding or overflow hides the hue around a point, it's still found if the patch is at most

@@ -34,6 +34,7 @@ More to try:
 | `--pi` | Writes a contour's integral and residues as multiples of π, as below. Without `--contour`, it does nothing. |
 
 The formula may come before, between or after the options, even if it starts with a minus sign.
+Only the bare word `--pi` is always the option, unless it comes after `--`.
 The command exits with 2 for a mistake in the formula or an option, and with 1 if it can't write.
 
 ## Formulas
@@ -55,6 +56,9 @@ A constant (a part with no `z`) that's within its own rounding of a cut counts a
   rounding, such as `-1-1e-20i`, may count as on the cut. The limit is about 2e-15 of a short
   constant's size, and more if it takes many steps or its terms cancel.
 - One that's nothing but rounding gains no certainty, so `z-log(sin(2pi))` is uncertain all over.
+  So is `z-sqrt(1e20+1-1e20)`. Arithmetic on small whole numbers, as in `sqrt(2^2-4)`, is exact.
+- One that's within its rounding of ±1 or ±i counts as just that point, so `acos(cos(1e-8))` counts
+  as exactly 0.
 
 ## Reading the result
 - Red is positive, and the hue goes counterclockwise through green and blue. Black is 0, and white
@@ -74,7 +78,17 @@ The search doesn't give up on a crowded window. Tens of thousands of points can 
 smaller window is the cure.
 
 The search samples the function, so it has limits:
-- It can miss a jump of under 0.1% of the value.
+- A box gets no marker if a cut crosses its edge with a jump of at least a billionth of the value,
+  and clear of rounding. A cut that's wholly inside a box is judged on the edges of the smaller boxes
+  that it's cut into. With a fainter jump, a branch point can pass for a zero or a pole, as it does in
+  `1/z^6+log(z)`. A cut that the formula closes again, as in `cos(sqrt(z))`, is no jump.
+- In a box that would have no marker, it can miss a jump of under 0.1% of the value.
+- Cuts that are a thousandth of a box apart or more are found just as one alone is. It can miss two
+  that are closer.
+- A cut that's far shorter than `within` can pass for a pole, as in `atan(1e-11/z)`.
+- A crease, as in `abs(im(z))+1`, may be listed as uncertain.
+- An uncertain area's listed edges are rounded inward, and a point that it hides can lie just
+  outside them.
 - It can miss a zero and a pole that are so close that their whole effect is lost in rounding.
 - An essential singularity that's far smaller than `within` can pass for a zero or a pole, as it
   does in `z exp(1e-12/z)`.
@@ -124,8 +138,11 @@ Otherwise, a plain `uncertain` means one of these:
   have lost their digits can do that too.
 - **An integral or a residue.** Its error is at least 0.1, and at least a tenth of its size, as for
   `exp(50z)` around the unit circle. Or the values are undefined or overflow along a stretch, or are
-  so wild that 200,000 cuts of the path don't tame them.
-- **A residue.** Circles of different sizes around the pole disagree, as when it's on a faint cut.
+  so wild that 200,000 cuts of the path don't tame them. An integral may also be uncertain where a
+  root's argument cancels to 0 on the contour, as for `cos(sqrt(z^2-2z+1))` around the unit circle.
+- **A residue.** It comes from a circle around the pole that crosses no cut, even one that's too
+  faint to be striped. So a pole that's on a cut has none, and one of high order may be too near a
+  cut for any digit to be trusted. Or else circles of different sizes disagree.
 
 ### Multiples of π
 With `--pi`, the example's third line is `integral: pi within 1e-8`, in the report and in an SVG.
@@ -142,7 +159,7 @@ The places of zeros and poles stay in decimals.
 ## What's proved, and what isn't
 The proofs don't rule out a panic, and only reading a formula is proved to end. They stop short of
 the text that's printed and the bytes that are saved. That the search is given the formula and the
-window that you typed is only tested too. REVIEWS.md lists the wrong answers that are known.
+window that you typed is only tested too.
 
 Proved, with where each proof stops:
 - **Orders.** A walk around a box counts a whole number of turns. Every point's order is the size of
@@ -152,7 +169,9 @@ Proved, with where each proof stops:
   let any box be uncertain.
 - **Jumps.** If the search detects a jump in the function in a box, that whole box is reported as
   uncertain, as far as the window shows it. No point is placed in an area that's uncertain, for any
-  reason. Detecting a jump, and the number of boxes that's listed for an area, are only tested.
+  reason. The search of a box gives no points if it measures a jump of a billionth of the value on
+  that box's edge. Finding the cuts, measuring their jumps, and the number of boxes that's listed for
+  an area, are only tested.
 - **Blind spots.** Where rounding or overflow hides the hue, a block of boxes may be searched again
   as one. A jump there makes them all uncertain. Otherwise either nothing changes, or every point of
   the new search is kept, and each earlier point's small box touches that of one that's kept. This
@@ -184,7 +203,8 @@ Proved, with where each proof stops:
 - **Formulas.** Reading one comes to an end, whatever the text is. What it's read as, and the limit
   on nesting, are only tested.
 - **Files.** The only thing that a run does with files is to save to the name that it read for `-o`.
-  That the last of several names wins is only tested.
+  It saves nothing unless it read a formula among its arguments. Telling a formula from an option,
+  and that the last of several names wins, are only tested.
 
 Checked on every run:
 - The turns of a box's four quarters add up to its own, or else it's uncertain. Given that check,
@@ -195,6 +215,6 @@ Checked on every run:
   that nothing is saved without that check.
 
 Only tested, besides: the arithmetic, the colors of values, the listed digits and `within`, telling
-zeros from poles, that a leading minus means what it does in parentheses, and which side of a cut a
-constant takes. So are residues, integrals and their `within`, which rests on an estimate of rounding
-and not on a strict bound. Near a cut, a residue can be off by far more than its `within`.
+zeros from poles, that a leading minus means what it does in parentheses, which side of a cut a
+constant takes, and whether it's exact. So are residues, integrals and their `within`, which rests on
+an estimate of rounding and not on a strict bound.

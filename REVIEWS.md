@@ -1,4 +1,6 @@
 # Reviews
+Each describes the program at the commit that it names. Every bug below has since been fixed, or
+accepted as one of the limits in README.md.
 
 ## 2027-01-08, at b0ed915
 Four bugs. Each is a wrong answer with no warning, and each takes an unusual formula.
