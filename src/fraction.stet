@@ -19,9 +19,9 @@ pub fn from_decimal(text: Str) -> Fraction? {
   lower = text.lower_ascii()
   (digits, exponent) = lower.cut('e')
   places = digits.cut('.').1?.size else 0
-  scale = try real((try (exponent else "0").to_float()) - F64(places))
+  scale = (try (exponent else "0").to_float()) - F64(places)
   unscaled = try real(try digits.replace(".", "").to_float())
-  operate(:times, unscaled, try operate(:power, try real(10), scale))
+  unscaled.times(try (try real(10)).power(Complex(scale, 0)))
 }
 
 // Returns none if the result is too large to hold, is undefined or may be no fraction.
@@ -31,11 +31,8 @@ pub fn operate(operator: Operator, left: Fraction, right: Fraction) -> Fraction?
       top: operator.apply(try product(left.top, right.bottom), try product(right.top, left.bottom)),
       bottom: try product(left.bottom, right.bottom),
     }
-    :times => Fraction {
-      top: try product(left.top, right.top),
-      bottom: try product(left.bottom, right.bottom),
-    }
-    :over => operate(:times, left, try right.inverse())
+    :times => left.times(right)
+    :over => left.times(try right.inverse())
     :power => left.power(try right.as_whole())
   }
 }
@@ -50,6 +47,10 @@ pub fn Fraction.sqrt(self) -> Fraction? {
 pub fn Fraction.as_whole(self) -> Complex? {
   quotient = nearest_whole(@top / @bottom)
   if product(quotient, @bottom) == @top { quotient } else { none }
+}
+
+fn Fraction.times(self, other: Fraction) -> Fraction? {
+  Fraction { top: try product(@top, other.top), bottom: try product(@bottom, other.bottom) }
 }
 
 fn Fraction.power(self, exponent: Complex) -> Fraction? {
