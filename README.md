@@ -169,9 +169,9 @@ Proved, with where each proof stops:
   let any box be uncertain.
 - **Jumps.** If the search detects a jump in the function in a box, that whole box is reported as
   uncertain, as far as the window shows it. No point is placed in an area that's uncertain, for any
-  reason. The search of a box gives no points if it measures a jump of a billionth of the value on
-  that box's edge. Finding the cuts, measuring their jumps, and the number of boxes that's listed for
-  an area, are only tested.
+  reason. A jump of under 0.1% needn't count as detected, but the search of a box gives no points if
+  it measures even a billionth on that box's edge. Finding the cuts, measuring and detecting their
+  jumps, and the number of boxes that's listed for an area, are only tested.
 - **Blind spots.** Where rounding or overflow hides the hue, a block of boxes may be searched again
   as one. A jump there makes them all uncertain. Otherwise either nothing changes, or every point of
   the new search is kept, and each earlier point's small box touches that of one that's kept. This
