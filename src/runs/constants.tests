@@ -1,6 +1,8 @@
 // Whole runs that test the value that a constant takes, and how exact it is.
 import server/scenarios { CommandResult, read_file_bytes, run_command }
-import ../main { with_tool }
+import ../main { uncertain_all_over, with_tool }
+
+const lost = "values here are lost in rounding"
 
 test "a constant on the negative axis has its principal value" with scenarios {
   of_log = """
@@ -83,33 +85,31 @@ test "a constant beside a cut keeps its side, and mere rounding stays uncertain"
 
     """
 
-  uncertain = """
-    0 zeros, 0 poles, 16,641 uncertain boxes
-
-    uncertain     left  right  bottom  top  why
-    16,641 boxes  -2    2      -2      2    values here are lost in rounding
-
-    """
-
   with_tool(() => {
     expect run_command("z-log(-1-1e-12i) -w -4 4 -4 4 -s 40 -o a.ppm")
       == CommandResult { stdout: below }
-    expect run_command("z-log(sin(2pi)) -s 40 -o a.ppm") == CommandResult { stdout: uncertain }
+    expect run_command("z-log(sin(2pi)) -s 40 -o a.ppm") == uncertain_all_over(lost)
   })
 }
 
 test "a constant that has lost its digits makes no zero" with scenarios {
-  expected = """
-    0 zeros, 0 poles, 16,641 uncertain boxes
+  formula = each("z-1e8sqrt(1-cos(1e-8))", "z-sqrt(1e20+1-1e20)", "z^(1e17+1-1e17)")
+  with_tool(() => {
+    expect run_command("{formula} -s 40 -o a.ppm") == uncertain_all_over(lost)
+  })
+}
 
-    uncertain     left  right  bottom  top  why
-    16,641 boxes  -2    2      -2      2    values here are lost in rounding
+test "a 0 that isn't small arithmetic keeps its rounding under a root" with scenarios {
+  expected = """
+    1 zero, 0 poles, 0 uncertain boxes
+
+    kind  order  turns  re  im  within
+    zero  1      +1     0   0   0.00001
 
     """
 
-  formula = each("z-1e8sqrt(1-cos(1e-8))", "z-sqrt(1e20+1-1e20)", "z^(1e17+1-1e17)")
   with_tool(() => {
-    expect run_command("{formula} -s 40 -o a.ppm") == CommandResult { stdout: expected }
+    expect run_command("z-sqrt(pi-pi) -s 40 -o a.ppm") == CommandResult { stdout: expected }
   })
 }
 

@@ -139,6 +139,22 @@ test "around an essential singularity, some points may be missing" with scenario
   })
 }
 
+test "an integral that's lost in rounding is uncertain, though the turns aren't" with scenarios {
+  expected = """
+    0 zeros, 0 poles, 0 uncertain boxes
+
+    turns along the contour: 0
+    turns of the points inside: 0
+    integral: uncertain
+
+    """
+
+  with_tool(() => {
+    expect run_command("exp(50z) --contour 'circle(0, 1)' -s 40 -o a.ppm")
+      == CommandResult { stdout: expected }
+  })
+}
+
 test "a removable singularity on the contour spoils nothing" with scenarios {
   expected = """
     0 zeros, 2 poles, 0 uncertain boxes
@@ -205,6 +221,28 @@ test "a pole on the contour spoils both, and isn't inside" with scenarios {
   with_tool(() => {
     expect run_command("'1/(z(z-0.6-0.8i))' --contour 'circle(0, 1)' -s 40 -o a.svg")
       == CommandResult { stdout: expected }
+  })
+}
+
+test "a pole has no residue if abs is applied to z" with scenarios {
+  expected = """
+    0 zeros, 1 pole, 0 uncertain boxes
+
+    kind  order  turns  re  im  within
+    pole  1      -1     0   0   1e-8
+
+    turns along the contour: -1
+    turns of the points inside: -1
+    integral: 12.56637061i within 1e-8
+
+    inside  order  loops  re  im  residue  within
+    pole    1      +1     0   0   -        -
+
+    """
+
+  line = "(abs(z)+1)/z --contour 'circle(1, 0.5)' --contour 'circle(0, 1)' -s 40 -o a.ppm"
+  with_tool(() => {
+    expect run_command(line) == CommandResult { stdout: expected }
   })
 }
 

@@ -2,6 +2,13 @@
 import server/scenarios { CommandResult, read_file_bytes, run_command }
 import ../main { refusal, with_tool }
 
+test "a factor right after a divisor is refused" with scenarios {
+  question = "is this above or below the line? Write a/(b c) or a/b*c"
+  with_tool(() => {
+    expect run_command("1/2z -o a.ppm") == refusal("{question}\n  1/2z\n     ^")
+  })
+}
+
 test "an exponent whose end is unclear is refused, and nothing is written" with scenarios {
   question = "is this in the exponent or after it? Write a^(b c) or a^b*c"
   with_tool(() => {

@@ -1,6 +1,6 @@
 // Whole runs that test the list of zeros, poles and uncertain boxes.
 import server/scenarios { CommandResult, run_command }
-import ../main { with_tool }
+import ../main { uncertain_all_over, with_tool }
 
 test "it lists each zero and pole" with scenarios {
   expected = """
@@ -36,6 +36,13 @@ test "it lists the uncertain boxes" with scenarios {
   })
 }
 
+test "a formula that's nowhere defined is uncertain all over" with scenarios {
+  with_tool(() => {
+    expect run_command("z/0 -s 40 -o a.ppm")
+      == uncertain_all_over("values here are undefined or too large to compute")
+  })
+}
+
 test "a branch point isn't marked as a pole" with scenarios {
   at_zero = """
 
@@ -60,6 +67,21 @@ test "a branch point isn't marked as a pole" with scenarios {
       == CommandResult { stdout: "0 zeros, 0 poles, 1 uncertain box\n{at_zero}" }
     printed = run_command("1/z^3+log(z) {options}").stdout
     expect printed.contains(" 0 poles, 1 uncertain box\n") and printed.ends_with(at_zero)
+  })
+}
+
+test "a faint cut that's wholly inside a box makes it uncertain" with scenarios {
+  expected = """
+    0 zeros, 0 poles, 1 uncertain box
+
+    uncertain  left     right  bottom   top     why
+    1 box      -0.0128  0.018  -0.0113  0.0197  the function jumps here
+
+    """
+
+  with_tool(() => {
+    expect run_command("'(1+1e-6 log((z-0.01)/z))/z^3' -s 40 -o a.ppm")
+      == CommandResult { stdout: expected }
   })
 }
 

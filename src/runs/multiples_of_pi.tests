@@ -25,6 +25,34 @@ test "an integral is written as a fraction of pi" with scenarios {
   })
 }
 
+test "a clockwise contour around poles of gamma gives a negative multiple" with scenarios {
+  expected = """
+    0 zeros, 4 poles, 0 uncertain boxes
+
+    kind  order  turns  re  im  within
+    pole  1      -1     -3  0   1e-8
+    pole  1      -1     -2  0   1e-8
+    pole  1      -1     -1  0   1e-8
+    pole  1      -1     0   0   1e-8
+
+    turns along the contour: +3
+    turns of the points inside: +3
+    integral: -pi i within 1e-8
+
+    inside  order  loops  re  im  residue  within
+    pole    1      -1     -2  0   0.5      1e-8
+    pole    1      -1     -1  0   -1       1e-8
+    pole    1      -1     0   0   1        1e-8
+
+    """
+
+  shape = "polygon(0.5-i, -2.5-i, -2.5+i, 0.5+i)"
+  line = "gamma(z) -w -3.5 3.5 -2 2 --bands grid --contour '{shape}' --pi -s 40 -o a.svg"
+  with_tool(() => {
+    expect run_command(line) == CommandResult { stdout: expected }
+  })
+}
+
 test "both parts of an integral may be multiples of pi" with scenarios {
   expected = """
     1 zero, 1 pole, 0 uncertain boxes

@@ -56,6 +56,13 @@ test "a formula may be spelled like --pi" with scenarios {
   })
 }
 
+test "after --, the word --pi is a formula for a PPM too" with scenarios {
+  with_tool(() => {
+    expect run_command("-s 40 -o a.ppm -- --pi")
+      == CommandResult { stdout: "0 zeros, 0 poles, 0 uncertain boxes\n" }
+  })
+}
+
 test "there has to be just one formula, and --pi takes no value" with scenarios {
   with_tool(() => {
     expect run_command("-o a.ppm")
