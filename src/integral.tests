@@ -1,16 +1,11 @@
 import math { pi, tau }
-import ./complex { Complex }
 import ./contour
+import ./helpers { is_true }
 import ./parser
 
 fn around(shape: Str, text: Str) -> Estimate? {
   path = contour.parse(shape)
   along(parser.parse(text), path.pieces, path.blur)
-}
-
-// Whether the error covers the truth, and is no more than `most_error`.
-fn is_true(found: Estimate?, re: F64, im: F64, most_error: F64 = 1e-10) -> Bool {
-  found is some(sum) and (sum.value - Complex(re, im)).abs() <= sum.error <= most_error
 }
 
 test "an integral is 2 pi i times the residues inside" {

@@ -1,4 +1,5 @@
 import ./complex { Complex }
+import ./helpers { z_minus }
 import ./parser
 import ./survey
 
@@ -18,7 +19,7 @@ test "a point is listed truly, in a window of any size and place" (
   middle = F64.from_decimal(1, scale + distance)
   window = plane.window(middle - unit, middle + unit, -middle - unit / 100, -middle + unit / 100)
   z = Complex(middle, -middle) + Complex(F64(re), F64(im) / 100) * (unit / 129)
-  function = parser.parse("((z - ({z.re} + {z.im}i))/{unit})^{power}")
+  function = parser.parse("({z_minus(z)}/{unit})^{power}")
 
   list = text(survey.search(function, window), window)
   [_, _, _, row] = list.lines() else panic("expected one point in {list}")

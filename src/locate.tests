@@ -1,3 +1,4 @@
+import ./helpers { z_minus }
 import ./parser
 
 const box = Rect { left: -1, right: 1, bottom: -1, top: 1 }
@@ -117,7 +118,7 @@ fn Spot.place(self) -> Complex { Complex(F64(@re), F64(@im)) / 129 }
 test "two points that cancel are both found, however they're written" (first: Spot, second: Spot) {
   (a, b) = (first.place(), second.place())
   if a == b { return }
-  (to_a, to_b) = ("(z - ({a.re} + {a.im}i))", "(z - ({b.re} + {b.im}i))")
+  (to_a, to_b) = (z_minus(a), z_minus(b))
   to_b_mirrored = "(re(z) - ({b.re}) - i(im(z) - ({b.im})))"
   (text, at_a, at_b): (Text, Kind, Kind) = each(
     ("{to_a}sqrt(z - 2)/({to_b}sqrt(z - 2))", :zero, :pole),
@@ -143,8 +144,7 @@ type Stretch = Int where 1 <= it <= 100
 
 // A linear function that's zero at a spot, and `stretch` times steeper one way than the other.
 fn stretched(spot: Spot, stretch: Stretch, angle: u8) -> Text {
-  z = spot.place()
-  turned = "(z - ({z.re} + {z.im}i))exp({angle}i)"
+  turned = "{z_minus(spot.place())}exp({angle}i)"
   "(re({turned}) + {stretch}i im({turned}))"
 }
 
@@ -204,7 +204,7 @@ const jumpers: List<Text> = [
 // A factor that's nearly 1, with a cut from somewhere in the middle of the box to its edge.
 fn faint_cut(jumper: Str, strength: F64, end: Spot, angle: u8) -> Text {
   z = end.place() / 2
-  "(1 + {strength}{jumper.replace("#", "((z - ({z.re} + {z.im}i))exp({angle}i)/2)")})"
+  "(1 + {strength}{jumper.replace("#", "({z_minus(z)}exp({angle}i)/2)")})"
 }
 
 test "a box that a faint cut crosses has no points" (end: Spot, angle: u8, choice: u8) {
@@ -234,7 +234,7 @@ test "a branch point is no pole, even if its faint cut is wholly inside the box"
 
 test "a point keeps its marker on a cut that the formula closes again" (spot: Spot, angle: u8) {
   z = spot.place()
-  offset = "(z - ({z.re} + {z.im}i))"
+  offset = z_minus(z)
   for closed in [
     "cos(sqrt#)",
     "exp(log#/2)/sqrt(3#)",
@@ -248,7 +248,7 @@ test "a point keeps its marker on a cut that the formula closes again" (spot: Sp
 
 test "the sliver that rounding leaves between two cuts is stepped over" (spot: Spot, angle: u8) {
   z = spot.place()
-  w = "(z - ({z.re} + {z.im}i))exp({angle}i)/4 - 1"
+  w = "{z_minus(z)}exp({angle}i)/4 - 1"
   target = Target(parser.parse("sqrt({w} + 1000i - 1000i)/sqrt({w})"))
   for around in [box, Rect.square_around(z, 1e-5), Rect.square_around(z, 1e-12)] {
     expect Search { target, side: box.width(), finest: 0 }.jump_around(around) == 0
@@ -269,8 +269,7 @@ test "two cuts a thousandth of a box apart or more are found" (
   wider: Doublings,
 ) {
   // The cuts run right across the box, so it has no branch point to give them away.
-  z = spot.place() * 0.9
-  w = "((z - ({z.re} + {z.im}i))exp({angle}i)/8 - 0.65)"
+  w = "({z_minus(spot.place() * 0.9)}exp({angle}i)/8 - 0.65)"
   gap = box.width() / 1000 * F64(2).powi(wider) / 8
   for jumper in jumpers {
     (first, second) = (jumper.replace("#", w), jumper.replace("#", "({w} + {gap}i)"))

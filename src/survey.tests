@@ -1,5 +1,6 @@
 import math { pi }
 import ./complex { Complex }
+import ./helpers { z_minus }
 import ./parser
 
 const square = Rect { left: -2, right: 2, bottom: -2, top: 2 }
@@ -63,7 +64,7 @@ test "a function that's nowhere defined, or everywhere zero, is uncertain all ov
 test "a point that's exactly on a line of the grid is found once" {
   corner = Grid(square).box(5000)
   z = Complex(corner.left, each(corner.bottom, corner.center().im))
-  expect found("z - ({z.re} + {z.im}i)").is_exactly([(z, 1)])
+  expect found(z_minus(z)).is_exactly([(z, 1)])
 }
 
 test "a zero whose blind spot spans several boxes is one point" {
@@ -80,7 +81,7 @@ test "a point is kept even if the simplest number near it is on a line of the gr
   expect middle.left == 0 and middle.bottom == 0
 
   z = each(Complex(-0.03, 0.5), Complex(0.5, -0.03))
-  expect found("(z - ({z.re} + {z.im}i))^200", window).is_exactly([(z, 200)], 0.05)
+  expect found("{z_minus(z)}^200", window).is_exactly([(z, 200)], 0.05)
 }
 
 test "the points on and between two blind spots are found, though their turns cancel" {
@@ -125,7 +126,7 @@ test "a short cut between two blind spots is reported" {
   // Measured in boxes from a corner, two zeros are on lines of the grid. The third shares its box
   // with a short cut whose ends wind opposite ways.
   corner = Grid(square).box(5000)
-  w = "32(z - ({corner.left} + {corner.bottom}i))"
+  w = "32{z_minus(Complex(corner.left, corner.bottom))}"
   cut = "sqrt((im({w}) - 2.2)(im({w}) - 2.3) + i(re({w}) - 1.75))"
   findings = found("({w} - 1 - 0.5i)({w} - 2.5 - 2i)({w} - 1.2 - 2.8i){cut}")
   on_cut = Complex(corner.left + 1.5 / 32, corner.bottom + 2.5 / 32)

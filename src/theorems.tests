@@ -1,19 +1,22 @@
 import math { tau }
 import ./complex { Complex }
 import ./contour
+import ./helpers { is_true }
 import ./parser
 import ./survey
 
 // This has an eighth of the boxes of a square window, so it's quicker to search.
 const strip = Rect { left: -8, right: 8, bottom: -1, top: 1 }
 
+const tolerance = 1e-9  // The most error that an integral or a residue may have.
+
 fn measures_of(text: Str, shape: Str) -> Measures {
   function = parser.parse(text)
   measure(function, contour.parse(shape), survey.search(function, strip), strip)
 }
 
-fn is_true(reading: Reading<Estimate>?, truth: Complex) -> Bool {
-  reading is some(:number(sum)) and (sum.value - truth).abs() <= sum.error <= 1e-9
+fn number_in(reading: Reading<Estimate>?) -> Estimate? {
+  if reading is some(:number(found)) { found } else { none }
 }
 
 test "a pole outranks an uncertain box, and that outranks a zero" {
@@ -25,7 +28,8 @@ test "a pole outranks an uncertain box, and that outranks a zero" {
   expect on_two.turns == :meets(:uncertain_box) and on_two.integral == :meets(:uncertain_box)
 
   on_zero = measures_of("(z - 1)/z", "circle(0, 1)")
-  expect on_zero.turns == :meets(:zero) and is_true(on_zero.integral, Complex(0, -tau))
+  expect on_zero.turns == :meets(:zero)
+  expect is_true(number_in(on_zero.integral), 0, -tau, tolerance)
   expect turns_of(on_zero.inside) == -1 and not on_zero.may_miss_points
 }
 
@@ -38,16 +42,16 @@ test "a point is on the contour as far as its within, which is 1e-7 here" {
 test "a contour that slips between two close points takes in just one of them" {
   found = measures_of("(z - 0.3 + 1e-6i)/(z - 0.3 - 1e-6i)", "semicircle(0, 1)")
   expect found.turns == :number(-1) and not found.may_miss_points
-  expect is_true(found.integral, Complex(-2e-6 * tau, 0))
+  expect is_true(number_in(found.integral), -2e-6 * tau, 0, tolerance)
 
   spike = measures_of("1 + 1e-24/((z - 0.3)^4 + 1e-24)", "semicircle(0, 1)")
-  expect is_true(spike.integral, Complex(1e-6 * tau / F64(8).sqrt(), 0))
+  expect is_true(number_in(spike.integral), 1e-6 * tau / F64(8).sqrt(), 0, tolerance)
 }
 
 test "a repeated corner on a removable singularity spoils nothing" {
   shape = each("polygon(0, 1, i, 0)", "polygon(0, 1e-20, 1, i)", "polygon(0, 0, 0)")
   found = measures_of("sin(z)/z", shape)
-  expect found.turns == :number(0) and is_true(found.integral, complex.zero)
+  expect found.turns == :number(0) and is_true(number_in(found.integral), 0, 0, tolerance)
 }
 
 test "turns that the list can't account for are pointed out" {
@@ -62,12 +66,12 @@ test "an uncertain box counts only if the contour meets it or loops around it" {
 
 test "a pole has no residue if conj or the like is applied to z, but does if it's to a constant" {
   expect measures_of("(abs(z) + 1)/z", "circle(0, 1)").residues is [none]
-  expect is_true(measures_of("conj(i)/z", "circle(0, 1)").residues[0], -complex.i)
+  expect is_true(number_in(measures_of("conj(i)/z", "circle(0, 1)").residues[0]), 0, -1, tolerance)
 }
 
 test "a residue takes in nothing of a pole that's just outside the window" {
   found = measures_of("1/(z - 0.99i)^3 + 1/(z - 1.1i)", "circle(0, 1)")
-  expect is_true(found.residues[found.residues.size - 1], complex.zero)
+  expect is_true(number_in(found.residues[found.residues.size - 1]), 0, 0, tolerance)
 }
 
 test "an integral that rounding leaves no digit of is uncertain" {
@@ -87,9 +91,9 @@ test "both theorems hold for any polygon" (corners: [Place; 7]) {
   for at, row in found.inside {
     if row.point.kind == :zero { continue }
     truth = if row.point.order() == 1 { Complex(2, -1) } else { Complex(3, 0) }
-    expect is_true(found.residues[at], truth)
+    expect is_true(number_in(found.residues[at]), truth.re, truth.im, tolerance)
     total += truth * Complex(0, tau * F64(row.loops))
   }
 
-  expect is_true(found.integral, total)
+  expect is_true(number_in(found.integral), total.re, total.im, tolerance)
 }

@@ -1,4 +1,5 @@
 import ./contour
+import ./helpers { z_minus }
 import ./parser
 
 const box = Rect { left: -1, right: 1, bottom: -1, top: 1 }
@@ -48,7 +49,7 @@ test "the count is the zeros inside less the poles inside" (factors: [Factor; 4]
   var text = "1", expected = 0
   for factor in factors {
     z = Complex(F64(factor.re) + 0.5, F64(factor.im) + 0.5) / 64
-    text.add("(z - ({z.re} + {z.im}i))^{factor.power}")
+    text.add("{z_minus(z)}^{factor.power}")
     if z.re.abs() < 1 and z.im.abs() < 1 { expected += factor.power }
   }
 
