@@ -1,9 +1,11 @@
 #!/usr/bin/env python3
 # Runs the built program, $PROGRAM, and checks what it writes with Python's own tools.
+# Every function here that has no parameters is a test, and they all run, in order.
 import base64
 import cmath
 import colorsys
 import fractions
+import inspect
 import math
 import os
 import pathlib
@@ -113,33 +115,33 @@ def a_formula_may_start_with_a_minus():
     assert points == [("zero", 1, 1, 1e-8), ("pole", 2, -1j, 1e-8)]
 
 
+def paints_as_in_parentheses(formula, options):
+    """Tries it in each place among the options, and after --. This needs the built program, whose
+    limits can deny a file that the simulated one may write."""
+    words = sum(options, [])
+    expected = code, _, errors, files = run_alone(f"({formula})", *words)
+    assert (code, errors, list(files)) == (0, "", ["a.ppm"]), formula
+    assert run_alone(*words, "--", formula) == expected, formula
+    for at in range(len(options) + 1):
+        arguments = sum(options[:at] + [[formula]] + options[at:], [])
+        assert run_alone(*arguments) == expected, arguments
+
+
 def any_formula_with_a_minus_paints_as_it_does_in_parentheses():
-    # This needs the built program, whose limits can deny a file that the simulated one may write.
-    # The names come from its own message, so that a new function is tried too.
+    # The names come from the program's own message, so that a new function is tried too.
     names = run_alone("x", "-o", "a.ppm")[2].split("The names are ")[1].split("\n")[0].split(", ")
     assert "sqrt" in names
     for start in names + ["", "2", ".5", " ", "+", "-", "-sin"]:
-        formula = f"-{start}(z-1)/z"
         for out in ["-o", "a.ppm"], ["--out=a.ppm"]:
             options = [["-s", "40"], out, ["-w", "-2", "2", "-.1", ".1"], ["--bands", "grid"]]
-            expected = code, _, errors, files = run_alone(f"({formula})", *sum(options, []))
-            assert (code, errors, list(files)) == (0, "", ["a.ppm"]), formula
-            assert run_alone(*sum(options, []), "--", formula) == expected, formula
-            for at in range(len(options) + 1):
-                arguments = sum(options[:at] + [[formula]] + options[at:], [])
-                assert run_alone(*arguments) == expected, arguments
+            paints_as_in_parentheses(f"-{start}(z-1)/z", options)
 
 
 def a_formula_that_looks_like_the_pi_option_paints_as_it_does_in_parentheses():
-    # This needs the built program too.
     for formula in "-pi", "-pi i", "-pi/4", "--pi*z", "-sin(z)/z^2":
         for flags in [], [["--pi"]]:
             options = [["-s", "40"], ["-o", "a.ppm"], ["--contour", "circle(0, 1)"], *flags]
-            expected = code, _, errors, files = run_alone(f"({formula})", *sum(options, []))
-            assert (code, errors, list(files)) == (0, "", ["a.ppm"]), formula
-            for at in range(len(options) + 1):
-                arguments = sum(options[:at] + [[formula]] + options[at:], [])
-                assert run_alone(*arguments) == expected, arguments
+            paints_as_in_parentheses(formula, options)
 
 
 def the_bare_word_pi_is_the_option_unless_it_follows_two_dashes():
@@ -254,20 +256,7 @@ def a_formula_as_long_as_a_command_line_is_integrated():
     assert found == ("0", "0", ["0", "1e-8"], [])
 
 
-hue_is_the_direction()
-both_formats_have_the_same_pixels()
-the_picture_and_the_list_agree()
-a_ppm_marks_each_listed_point_and_has_no_stray_gray()
-hundreds_of_points_are_each_within_their_bounds()
-a_formula_may_start_with_a_minus()
-any_formula_with_a_minus_paints_as_it_does_in_parentheses()
-a_formula_that_looks_like_the_pi_option_paints_as_it_does_in_parentheses()
-the_bare_word_pi_is_the_option_unless_it_follows_two_dashes()
-the_largest_picture_is_written()
-a_formula_as_long_as_a_command_line_does_not_crash()
-the_deepest_formula_is_painted_and_a_deeper_one_is_refused()
-residues_and_integrals_are_within_their_bounds_however_close_a_pole_is()
-pi_is_written_for_a_true_multiple_and_never_makes_within_false()
-both_formats_draw_one_contour_over_the_stripes_and_under_the_markers()
-the_largest_contour_is_measured_and_drawn()
-a_formula_as_long_as_a_command_line_is_integrated()
+for name, test in list(globals().items()):
+    if inspect.isfunction(test) and not inspect.signature(test).parameters:
+        print(name, flush=True)
+        test()
