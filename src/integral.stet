@@ -7,7 +7,7 @@ import ./formula { Formula }
 import ./piece { Piece }
 
 pub const small_error = 1e-11  // This is well below the last digit that's printed.
-const most_cuts = 200_000  // An integral that needs more is given up.
+const most_splits = 200_000  // An integral that needs more is given up.
 const ring_size = 16  // How many values stand in for one that's beside a removable singularity.
 
 // Gauss's rule, as a share of the way along a piece and a weight. It never looks at an end.
@@ -26,7 +26,7 @@ const nodes = [
 
 const nothing = Estimate { value: complex.zero, error: 0 }
 
-type Sum { function: read Formula, is_analytic: Bool, blur: F64, cuts: Int = 0 }
+type Sum { function: read Formula, is_analytic: Bool, blur: F64, splits: Int = 0 }
 
 // Returns none if the values are undefined along a stretch, or too wild to add up. A weak pole can
 // hide between the samples, so no piece should be longer than its distance from one.
@@ -45,9 +45,9 @@ fn Sum.over(edit self, part: Piece) -> Estimate? {
   if part.length() == 0 { return nothing }
   if part.length() <= @blur { return @over_speck(part) }
   if not features.may_hide_in(@function, part) and @agreed(part) is some(found) { return found }
-  if @cuts >= most_cuts { return none }
-  @cuts += 1
-  fine = try @over_all(part.cut())
+  if @splits >= most_splits { return none }
+  @splits += 1
+  fine = try @over_all(part.split())
 
   // Closing in on a feature only finds noise if it's a removable singularity too.
   if fine.error > small_error and @agreed(part) is some(coarse) and improves_on(coarse, fine) {
@@ -61,7 +61,8 @@ fn improves_on(better: Estimate, worse: Estimate) -> Bool {
   16 * better.error + (better.value - worse.value).abs() < worse.error
 }
 
-// A piece that's too short to cut may have a jump in it, so all that it could add counts as error.
+// A piece that's too short to split may have a jump in it, so all that it could add counts as
+// error.
 fn Sum.over_speck(self, part: Piece) -> Estimate? {
   around = part.bounds().widened(@blur).corners()
   largest = try around.filter_map(z => @function.value_at(z)?.abs()).max()
@@ -70,8 +71,8 @@ fn Sum.over_speck(self, part: Piece) -> Estimate? {
 
 // Returns the sum, if two ways to add it up differ by well under their rounding.
 fn Sum.agreed(self, part: Piece) -> Estimate? {
-  [a, b] = part.cut_at(0.38)
-  [c, d] = part.cut_at(0.53)
+  [a, b] = part.split_at(0.38)
+  [c, d] = part.split_at(0.53)
   check = add(try @by_gauss(a), try @by_gauss(b))
   found = add(try @by_gauss(c), try @by_gauss(d))
   difference = (found.value - check.value).abs()

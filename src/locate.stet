@@ -1,4 +1,4 @@
-// Finds the zeros and poles in a box, by cutting it into ever smaller ones.
+// Finds the zeros and poles in a box, by splitting it into ever smaller ones.
 import ./complex { Complex }
 import ./contour
 import ./formula { Formula }
@@ -34,12 +34,12 @@ pub spec fn Point.is_counted_from(self, function: Formula) -> Bool {
   winding.turns_around(function, @box) returns turns and turns == @turns
 }
 
-const most_cuts = 1000       // Enough for some 50 points, in a box that's a few pixels wide.
+const most_splits = 1000     // Enough for some 50 points, in a box that's a few pixels wide.
 const faintest_jump = 1e-9   // The least that costs a box its points, as a share of the value.
 const closest_jumps = 0.001  // The least gap between two that are told apart, as a share of a box.
 
-// Where to try cutting a box. The later ones steer around a point that's on or near a cut.
-const cut_places = [
+// Where to try splitting a box. The later ones steer around a point that's on or near a new edge.
+const split_places = [
   (0.5, 0.5),
   (0.3, 0.3),
   (0.7, 0.7),
@@ -66,11 +66,17 @@ pub fn Target.new(function: Formula) -> Target {
 // vanishes. `jump` is the largest on its edge, as a share of the value.
 type Counted { box: Rect, turns: Int, jump: F64, is_empty: Bool } where not is_empty or turns == 0
 
-type Search { target: read Target, side: F64, finest: F64, cuts: Int = 0, largest_jump: F64 = 0 }
+type Search {
+  target: read Target,
+  side: F64,
+  smallest_side: F64,
+  splits: Int = 0,
+  largest_jump: F64 = 0,
+}
 
-// Narrows each point down to a box of side `finest`, or as far as rounding lets it. If anything in
-// the box is in doubt, it fails with that Doubt and gives no points.
-pub fn points_in(target: Target, box: Rect, finest: F64) -> List<Point> {
+// Narrows each point down to a box of side `smallest_side`, or as far as rounding lets it. If
+// anything in the box is in doubt, it fails with that Doubt and gives no points.
+pub fn points_in(target: Target, box: Rect, smallest_side: F64) -> List<Point> {
   require box.has_area()
   claim if succeeds {
     result.sum(point => point.turns) == winding.turns_around(target.function, box)
@@ -89,11 +95,11 @@ pub fn points_in(target: Target, box: Rect, finest: F64) -> List<Point> {
 
   // A box has no points if a jump of a billionth of the value is found on its edge.
   claim if succeeds and not result.is_empty() {
-    Search { target, side: box.longer_side(), finest }.jump_around(box) returns jump
+    Search { target, side: box.longer_side(), smallest_side }.jump_around(box) returns jump
       and not (jump >= 1e-9)
   }
 
-  var search = Search { target, side: box.longer_side(), finest }
+  var search = Search { target, side: box.longer_side(), smallest_side }
   whole = search.count(box)
   points = search.narrow(whole) catch doubt {
     fail if whole.jump >= faintest_jump { Doubt.jump } else { doubt }
@@ -144,19 +150,19 @@ fn Search.narrow(edit self, counted: Counted) -> List<Point> {
 
   @largest_jump = max(@largest_jump, counted.jump)
   if counted.is_empty { return [] }
-  if counted.box.longer_side() <= @finest { return @settle(counted) }
-  if @cuts >= most_cuts { fail Doubt.crowded }
-  @cuts += 1
-  [a, b, c, d] = @cut(counted.box) else return @settle(counted)
+  if counted.box.longer_side() <= @smallest_side { return @settle(counted) }
+  if @splits >= most_splits { fail Doubt.crowded }
+  @splits += 1
+  [a, b, c, d] = @split(counted.box) else return @settle(counted)
 
   // If they don't add up, one of the walks stepped over something.
   if a.turns + b.turns + c.turns + d.turns != counted.turns { fail Doubt.crowded }
   @narrow(a) + @narrow(b) + @narrow(c) + @narrow(d)
 }
 
-// Counts the four quarters of a box. Returns none if the hue can't be seen along any cut.
-fn Search.cut(self, box: Rect) -> [Counted; 4]? {
-  for (across, up) in cut_places {
+// Counts the four quarters of a box. Returns none if the hue can't be seen, however it's split.
+fn Search.split(self, box: Rect) -> [Counted; 4]? {
+  for (across, up) in split_places {
     [a, b, c, d] = box.quarters(across, up) else continue
     counted = [@count(a), @count(b), @count(c), @count(d)] catch doubt {
       if doubt.is_blind_spot() { continue }

@@ -3,8 +3,8 @@ import ./parser
 
 const box = Rect { left: -1, right: 1, bottom: -1, top: 1 }
 
-fn search(text: Str, finest: F64 = 1e-9) -> List<Point> {
-  points_in(Target(parser.parse(text)), box, finest)
+fn search(text: Str, smallest_side: F64 = 1e-9) -> List<Point> {
+  points_in(Target(parser.parse(text)), box, smallest_side)
 }
 
 fn Point.is_at(self, re: F64, im: F64, kind: Kind, turns: Int, within: F64 = 1e-9) -> Bool {
@@ -20,7 +20,7 @@ test "zeros and poles are told apart, each with its order" {
   expect found.any(point => point.is_at(-0.2, 0.6, :pole, -2))
 }
 
-test "a point that's exactly on the first cut is found once" {
+test "a point that's exactly where the box is first split is found once" {
   expect search("z^2") is [point] and point.is_at(0, 0, :zero, 2)
 }
 
@@ -164,7 +164,7 @@ test "stretching doesn't make a point of what only winds" (
   expect search(text, 0.01) fails :singular
 }
 
-test "a zero and a pole aren't dropped because their box can't be cut" {
+test "a zero and a pole aren't dropped because their box can't be split" {
   // The branch point is on the box's edge.
   root = "sqrt(z + 0.01i - 1)"
   expect search("z/(i + {root})/(i - {root})") fails :singular
@@ -251,7 +251,7 @@ test "the sliver that rounding leaves between two cuts is stepped over" (spot: S
   w = "{z_minus(z)}exp({angle}i)/4 - 1"
   target = Target(parser.parse("sqrt({w} + 1000i - 1000i)/sqrt({w})"))
   for around in [box, Rect.square_around(z, 1e-5), Rect.square_around(z, 1e-12)] {
-    expect Search { target, side: box.width(), finest: 0 }.jump_around(around) == 0
+    expect Search { target, side: box.width(), smallest_side: 0 }.jump_around(around) == 0
   }
 }
 

@@ -74,7 +74,7 @@ fn draw_line(edit picture: Picture, line: Piece, radius: F64, ink: Color) {
   view = picture.view
 
   // The box around a long diagonal would be most of the picture.
-  for part in line.cut_shorter_than(8 * radius) {
+  for part in line.split_shorter_than(8 * radius) {
     box = part.bounds().widened(radius)
     (left, right) = marks.touched(box.left, box.right, view.width)
     (first_row, end_row) = marks.touched(box.bottom, box.top, view.height)

@@ -32,7 +32,7 @@ pub fn Piece.bounds(self) -> Rect {
   }
 }
 
-pub fn Piece.cut_at(self, share: F64) -> [Piece; 2] {
+pub fn Piece.split_at(self, share: F64) -> [Piece; 2] {
   joint = @at(share)
   [
     Piece { from: @from, to: joint, bend: @bend * share },
@@ -41,18 +41,18 @@ pub fn Piece.cut_at(self, share: F64) -> [Piece; 2] {
 }
 
 // This is off center, where a person is unlikely to have put a removable singularity.
-pub fn Piece.cut(self) -> [Piece; 2] { @cut_at(0.41421356237309515) }
+pub fn Piece.split(self) -> [Piece; 2] { @split_at(0.41421356237309515) }
 
-pub fn Piece.cut_shorter_than(self, longest: F64) -> List<Piece> {
+pub fn Piece.split_shorter_than(self, longest: F64) -> List<Piece> {
   if @length() <= longest { return [self] }
-  @cut().flat_map(part => part.cut_shorter_than(longest))
+  @split().flat_map(part => part.split_shorter_than(longest))
 }
 
-// Cuts it until no part is longer than its distance from any of these places.
-pub fn Piece.cut_near(self, places: [Complex], blur: F64) -> List<Piece> {
+// Splits it until no part is longer than its distance from any of these places.
+pub fn Piece.split_near(self, places: [Complex], blur: F64) -> List<Piece> {
   near = places.filter(place => @distance_to(place) < @length())
   if near.is_empty() or @length() <= blur { return [self] }
-  @cut().flat_map(part => part.cut_near(near, blur))
+  @split().flat_map(part => part.split_near(near, blur))
 }
 
 pub fn Piece.distance_to(self, z: Complex) -> F64 {
@@ -69,7 +69,7 @@ pub fn Piece.distance_to(self, z: Complex) -> F64 {
 
 pub fn Piece.meets(self, rect: Rect, blur: F64) -> Bool {
   if not @bounds().touches(rect.widened(blur)) { return false }
-  @length() <= blur or @cut().any(part => part.meets(rect, blur))
+  @length() <= blur or @split().any(part => part.meets(rect, blur))
 }
 
 // The angle that it sweeps out as seen from z, which isn't on it.

@@ -15,7 +15,7 @@ test "a piece goes from one end to the other at a steady pace" (steps: u8) {
 
 test "a piece's parts join up, and stay on it" {
   whole = each(arc, line)
-  parts = whole.cut_shorter_than(0.1)
+  parts = whole.split_shorter_than(0.1)
   expect parts[0].from == whole.from and parts.last()?.to == whole.to
   for at, part in parts {
     expect part.length() <= 0.1 and whole.distance_to(part.at(0.3)) < 1e-14

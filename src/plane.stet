@@ -44,8 +44,8 @@ pub fn Rect.widened(self, margin: F64) -> Rect {
   }
 }
 
-// Cuts it in four, at this share of its width and of its height. Returns none if it's too small for
-// floats to cut there.
+// Splits it in four, at this share of its width and of its height. Returns none if it's too small
+// for floats to split there.
 pub fn Rect.quarters(self, across: F64, up: F64) -> [Rect; 4]? {
   (re, im) = (@left + @width() * across, @bottom + @height() * up)
   if not (@left < re < @right and @bottom < im < @top) { return none }

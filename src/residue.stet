@@ -52,8 +52,11 @@ pub fn at(target: Target, pole: Point) -> Estimate? {
 
 // The integral around such a path is no residue, even if the jump is far too small to see there.
 fn crosses_cut(target: Target, path: Contour) -> Bool {
-  finest = path.pieces[0].length() / 10_000
-  crossings = seams.crossings(target.function, target.seams, path, finest) catch _ { return true }
+  resolution = path.pieces[0].length() / 10_000
+  crossings = seams.crossings(target.function, target.seams, path, resolution) catch _ {
+    return true
+  }
+
   crossings.any(sides => sides.has_cut())
 }
 

@@ -39,13 +39,13 @@ fn add(cut: Cut, argument: Formula, edit seams: List<Seam>) {
   if argument is not :constant(_, _, _) { _ = seams.push_unique(Seam { cut, argument }) }
 }
 
-type Scan { seams: [Seam], blur: F64, finest: F64, steps: List<Piece> = [] }
+type Scan { seams: [Seam], blur: F64, resolution: F64, steps: List<Piece> = [] }
 
 // Returns the function's values on both sides of each place where a path crosses one of its seams,
 // and perhaps at some other places. It may miss two crossings that are closer together than
-// `finest`.
-pub fn crossings(function: Formula, seams: [Seam], path: Contour, finest: F64) -> List<Sides> {
-  var scan = Scan { seams, blur: path.blur, finest: max(finest, path.blur) }
+// `resolution`.
+pub fn crossings(function: Formula, seams: [Seam], path: Contour, resolution: F64) -> List<Sides> {
+  var scan = Scan { seams, blur: path.blur, resolution: max(resolution, path.blur) }
   for seam in seams {
     for part in path.pieces { scan.along(seam, part) }
   }
@@ -57,8 +57,8 @@ fn Scan.along(edit self, seam: Seam, part: Piece) {
   // The first test is quicker, but can't rule out an argument that runs along its cut.
   if seam.is_clear_of(part, 2 * part.length()) { return }
   if not features.may_reach(seam.cut, seam.argument, part) { return }
-  if part.length() > @finest {
-    for half in part.cut() { @along(seam, half) }
+  if part.length() > @resolution {
+    for half in part.split() { @along(seam, half) }
   } else if seam.is_above(part.from) != seam.is_above(part.to) {
     z = seam.crossing_in(part, @blur)
     if @steps.any(step => step.distance_to(z) <= @blur) { return }  // Seams often share a line.
@@ -70,7 +70,7 @@ fn Seam.crossing_in(self, part: Piece, blur: F64) -> Complex {
   starts_above = @is_above(part.from)
   var around = part
   while around.length() > blur {
-    [first, second] = around.cut()
+    [first, second] = around.split()
     around = if @is_above(first.to) == starts_above { second } else { first }
   }
 
@@ -81,11 +81,11 @@ fn Seam.crossing_in(self, part: Piece, blur: F64) -> Complex {
 // So a step is long enough to be sure of each seam's side, except for any that it just runs along.
 // Otherwise it's as short as it can be, since the function's slope could hide a faint jump.
 fn Scan.step_at(self, crossed: Seam, z: Complex, direction: Complex) -> Piece {
-  longest = step_through(z, direction * @finest)
+  longest = step_through(z, direction * @resolution)
   to_clear = @seams.filter(seam => seam == crossed or seam.is_clear_of(longest))
-  is_alone = @seams.all(seam => seam == crossed or seam.is_clear_of(longest, 2 * @finest))
+  is_alone = @seams.all(seam => seam == crossed or seam.is_clear_of(longest, 2 * @resolution))
   var reach = @blur
-  while reach < @finest {
+  while reach < @resolution {
     step = step_through(z, direction * reach)
     if is_alone and crossed.runs_through(step) { return step }
     if to_clear.all(seam => seam.is_clear_of(step)) { return step }

@@ -26,7 +26,7 @@ spec fn Outcome.has(self, point: Point) -> Bool {
 
 fn Outcome.is_blind_spot(self) -> Bool { self is :uncertain(doubt) and doubt.is_blind_spot() }
 
-// Neighboring boxes that are uncertain for the same reason, cut off at the window's edge.
+// Neighboring boxes that are uncertain for the same reason, clipped at the window's edge.
 pub data Area { rect: Rect, boxes: Int, doubt: Doubt }
 
 pub data Findings { points: List<Point>, uncertain: List<Area> }
@@ -117,7 +117,7 @@ spec fn fits(target: Target, grid: Grid, outcomes: [Outcome]) -> Bool {
 fn search_boxes(target: Target, grid: Grid) -> List<Outcome> {
   claim fits(target, grid, result)
   claim every at, outcome in result {
-    if is_crossed_by_jump(target.function, grid.box(at)) { outcome is :uncertain(:jump) }
+    if walk_meets_jump(target.function, grid.box(at)) { outcome is :uncertain(:jump) }
   }
 
   claim every at, outcome in result {
@@ -134,7 +134,8 @@ fn search_boxes(target: Target, grid: Grid) -> List<Outcome> {
   outcomes
 }
 
-spec fn is_crossed_by_jump(function: Formula, box: Rect) -> Bool {
+// This leaves out the jumps that only the seams show, and those inside the box.
+spec fn walk_meets_jump(function: Formula, box: Rect) -> Bool {
   winding.turns_around(function, box) fails Doubt.jump
 }
 
@@ -142,6 +143,6 @@ fn search_box(target: Target, grid: Grid, box: Rect) -> Outcome {
   claim if locate.Search.turns_around failed :jump { result is :uncertain(:jump) }
   claim if locate.Search.jump_around failed :jump { result is :uncertain(:jump) }
 
-  finest = grid.window.longer_side() * 1e-10
-  :counted(locate.points_in(target, box, finest) catch doubt { return :uncertain(doubt) })
+  smallest_side = grid.window.longer_side() * 1e-10
+  :counted(locate.points_in(target, box, smallest_side) catch doubt { return :uncertain(doubt) })
 }

@@ -82,7 +82,7 @@ fn image(painted: Picture, width: Int, height: Int) -> Html {
     """
 }
 
-// Round numbers in a range, which cut it into no more than about `parts` parts.
+// Round numbers in a range, which split it into no more than about `parts` parts.
 fn ticks(low: F64, high: F64, parts: Int) -> List<F64> {
   least_step = (high - low) / F64(max(parts, 1))
   exponent = plane.leading_exponent(least_step)

@@ -129,19 +129,20 @@ fn count_turns(function: Formula, path: Contour, points: [Point], window: Rect) 
 
   // These are a few boxes long, so that each has a part that's clear of any blind spot.
   longest = window.longer_side() / 16
-  stretches = cut_near(edges, points, path.blur).flat_map(part => part.cut_shorter_than(longest))
+  stretches =
+    split_near(edges, points, path.blur).flat_map(part => part.split_shorter_than(longest))
   :number(winding.turns_along(function, stretches, path.blur) catch _ { return :uncertain })
 }
 
 fn integrate(function: Formula, path: Contour, points: [Point]) -> Reading<Estimate> {
   poles = points.filter(point => point.kind == :pole)
-  if_trusted(integral.along(function, cut_near(path.pieces, poles, path.blur), path.blur))
+  if_trusted(integral.along(function, split_near(path.pieces, poles, path.blur), path.blur))
 }
 
-// Two points that the contour passes between can cancel from afar, so it's cut finely near each.
-fn cut_near(pieces: [Piece], points: [Point], blur: F64) -> List<Piece> {
+// Two points that the contour passes between can cancel from afar, so it's split finely near each.
+fn split_near(pieces: [Piece], points: [Point], blur: F64) -> List<Piece> {
   places = points.map(point => point.place)
-  pieces.flat_map(part => part.cut_near(places, blur))
+  pieces.flat_map(part => part.split_near(places, blur))
 }
 
 fn residues(function: Formula, inside: [Inside]) -> List<Reading<Estimate>?> {
