@@ -3,6 +3,7 @@ import ./complex { Complex }
 import ./contour
 import ./formula { Formula }
 import ./hazards
+import ./jumps
 import ./plane { Rect }
 import ./seams { Seam }
 import ./trend
@@ -34,9 +35,7 @@ pub spec fn Point.is_counted_from(self, function: Formula) -> Bool {
   winding.turns_around(function, @box) returns turns and turns == @turns
 }
 
-const most_splits = 1000     // Enough for some 50 points, in a box that's a few pixels wide.
-const faintest_jump = 1e-9   // The least that costs a box its points, as a share of the value.
-const closest_jumps = 0.001  // The least gap between two that are told apart, as a share of a box.
+const most_splits = 1000  // Enough for some 50 points, in a box that's a few pixels wide.
 
 // Where to try splitting a box. The later ones steer around a point that's on or near a new edge.
 const split_places = [
@@ -102,12 +101,12 @@ pub fn points_in(target: Target, box: Rect, smallest_side: F64) -> List<Point> {
   var search = Search { target, side: box.longer_side(), smallest_side }
   whole = search.count(box)
   points = search.narrow(whole) catch doubt {
-    fail if whole.jump >= faintest_jump { Doubt.jump } else { doubt }
+    fail if whole.jump >= jumps.least_faint { Doubt.jump } else { doubt }
   }
 
   // A cut that's wholly inside the box only shows on the edges of smaller ones.
   jump = if whole.jump > 0 { whole.jump } else { search.largest_jump }
-  if jump >= faintest_jump and not points.is_empty() { fail Doubt.jump }
+  if jump >= jumps.least_faint and not points.is_empty() { fail Doubt.jump }
   points
 }
 
@@ -123,9 +122,9 @@ fn Search.turns_around(self, box: Rect) -> Int { winding.turns_around(@target.fu
 fn Search.jump_around(self, box: Rect) -> F64 {
   if @target.seams.is_empty() { return 0 }
   edge = contour.polygon(box.corners())
-  crossings = seams.crossings(@target.function, @target.seams, edge, @side * closest_jumps / 4)
+  crossings = seams.crossings(@target.function, @target.seams, edge, jumps.resolution_in_box(@side))
   jump = crossings.map(sides => sides.jump()).max() else 0
-  if jump >= winding.least_jump { fail Doubt.jump }
+  if jump >= jumps.least_plain { fail Doubt.jump }
   jump
 }
 

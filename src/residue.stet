@@ -6,6 +6,7 @@ import ./contour { Contour }
 import ./estimate { Estimate }
 import ./formula { Formula }
 import ./integral
+import ./jumps
 import ./locate { Point, Target }
 import ./plane { Rect }
 import ./seams
@@ -52,7 +53,7 @@ pub fn at(target: Target, pole: Point) -> Estimate? {
 
 // The integral around such a path is no residue, even if the jump is far too small to see there.
 fn crosses_cut(target: Target, path: Contour) -> Bool {
-  resolution = path.pieces[0].length() / 10_000
+  resolution = jumps.resolution_for_residue(path.pieces[0].length())
   crossings = seams.crossings(target.function, target.seams, path, resolution) catch _ {
     return true
   }

@@ -2,6 +2,7 @@
 import ./complex { Complex }
 import ./estimate
 import ./formula { Formula }
+import ./jumps
 import ./piece { Piece }
 import ./plane { Rect }
 
@@ -18,7 +19,6 @@ pub table Doubt | explanation: Str {
 pub fn Doubt.is_blind_spot(self) -> Bool { self is :undefined | :rounding }
 
 const most_noise = 0.05  // A value is only used if its error is a smaller share of it than this.
-pub const least_jump = 0.001  // The smallest jump that a walk detects, as a share of the value.
 const longest_step = 0.4  // This turns the hue by 24 degrees at most, so no quadrant is skipped.
 const most_strides = 20_000  // A walk that needs more is given up.
 
@@ -177,7 +177,7 @@ fn Walk.is_smooth(self, from: Sample, middle: Sample, to: Sample) -> Bool {
   (first, second) = (middle.value / from.value, to.value / middle.value)
   if not is_short_step(first) or not is_short_step(second) { return false }
   noise = 2 * (from.noise + 2 * middle.noise + to.noise)
-  if (second - first).abs() > least_jump + noise { return false }
+  if (second - first).abs() > jumps.least_plain + noise { return false }
 
   // A hue that spins a whole number of times in each half would seem to stand still. So take a
   // tiny step too, and see that it goes at the same rate.
