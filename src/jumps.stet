@@ -3,7 +3,8 @@
 // A jump is measured as a share of the function's value. A walk in winding.stet can stumble on one,
 // and seams.stet looks for them wherever the formula has a cut. What follows goes by its size:
 // - A plain jump ends the search of a box at once, with Doubt.jump.
-// - A faint one lets that search go on, since the box may be empty. It's weighed at the end.
+// - A faint one lets that search go on, since the box may be empty. locate.stet weighs it at
+//   the end.
 // - Any jump at all, even one that's lost in rounding, rules out a path for a residue.
 
 pub const least_plain = 0.001

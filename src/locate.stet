@@ -35,6 +35,23 @@ pub spec fn Point.is_counted_from(self, function: Formula) -> Bool {
   winding.turns_around(function, @box) returns turns and turns == @turns
 }
 
+// A box has points or a doubt, and never both.
+pub type Outcome = counted(List<Point>) | uncertain(Doubt)
+
+pub fn Outcome.doubt(self) -> Doubt? {
+  if self is :uncertain(doubt) { doubt } else { none }
+}
+
+pub fn Outcome.points(self) -> [Point] {
+  if self is :counted(points) { points } else { [] }
+}
+
+pub spec fn Outcome.has(self, point: Point) -> Bool {
+  self is :counted(points) and any own in points { identical(own, point) }
+}
+
+pub fn Outcome.is_blind_spot(self) -> Bool { self is :uncertain(doubt) and doubt.is_blind_spot() }
+
 const most_splits = 1000  // Enough for some 50 points, in a box that's a few pixels wide.
 
 // Where to try splitting a box. The later ones steer around a point that's on or near a new edge.
@@ -62,63 +79,74 @@ pub fn Target.new(function: Formula) -> Target {
 }
 
 // A box that has been walked around. It's empty if the function doesn't wind and no hazard
-// vanishes. `jump` is the largest on its edge, as a share of the value.
-type Counted { box: Rect, turns: Int, jump: F64, is_empty: Bool } where not is_empty or turns == 0
+// vanishes.
+type Counted { box: Rect, turns: Int, is_empty: Bool } where not is_empty or turns == 0
 
 type Search {
   target: read Target,
-  side: F64,
+  side: F64,  // That of the whole box.
   smallest_side: F64,
   splits: Int = 0,
-  largest_jump: F64 = 0,
+  largest_jump: F64 = 0,  // On the edges that have been counted. A plain one would have failed.
 }
 
 // Narrows each point down to a box of side `smallest_side`, or as far as rounding lets it. If
-// anything in the box is in doubt, it fails with that Doubt and gives no points.
-pub fn points_in(target: Target, box: Rect, smallest_side: F64) -> List<Point> {
+// anything in the box is in doubt, the whole box is uncertain.
+pub fn outcome_in(target: Target, box: Rect, smallest_side: F64) -> Outcome {
   require box.has_area()
-  claim if succeeds {
-    result.sum(point => point.turns) == winding.turns_around(target.function, box)
+  claim if result is :counted(points) {
+    points.sum(point => point.turns) == winding.turns_around(target.function, box)
   }
 
-  claim if succeeds {
-    every point in result {
+  claim if result is :counted(points) {
+    every point in points {
       point.box.is_within(box) and point.is_counted_from(target.function)
     }
   }
 
   // A jump that any of its walks meets, however small the box has become, is the whole box's doubt.
-  claim if Search.turns_around failed :jump { fails :jump }
-  claim if Search.jump_around failed :jump { fails :jump }
+  claim if Search.turns_around failed :jump { result is :uncertain(:jump) }
+  claim if Search.jump_around failed :jump { result is :uncertain(:jump) }
   claim never uses winding.turns_around except [Search.turns_around, Search.has_hazard]
 
   // A box has no points if a jump of a billionth of the value is found on its edge.
-  claim if succeeds and not result.is_empty() {
+  claim if result is :counted(points) and not points.is_empty() {
     Search { target, side: box.longer_side(), smallest_side }.jump_around(box) returns jump
       and not (jump >= 1e-9)
   }
 
   var search = Search { target, side: box.longer_side(), smallest_side }
-  whole = search.count(box)
-  points = search.narrow(whole) catch doubt {
-    fail if whole.jump >= jumps.least_faint { Doubt.jump } else { doubt }
+  whole = search.count(box) catch doubt { return :uncertain(doubt) }
+  on_edge = search.largest_jump
+  outcome = Outcome.counted(search.narrow(whole)) catch doubt { Outcome.uncertain(doubt) }
+  if outcome.is_spoiled_by_faint_jump(on_edge, search.largest_jump) {
+    :uncertain(:jump)
+  } else {
+    outcome
   }
-
-  // A cut that's wholly inside the box only shows on the edges of smaller ones.
-  jump = if whole.jump > 0 { whole.jump } else { search.largest_jump }
-  if jump >= jumps.least_faint and not points.is_empty() { fail Doubt.jump }
-  points
 }
 
-fn Search.count(self, box: Rect) -> Counted {
+// A faint jump takes the place of a box's points or of its doubt, but an empty box stays empty. The
+// jumps are the largest on the box's own edge, and on any edge that the search counted.
+fn Outcome.is_spoiled_by_faint_jump(self, on_edge: F64, anywhere: F64) -> Bool {
+  match self {
+    :counted([]) => false
+    // A cut that's wholly inside the box only shows on the edges of smaller ones.
+    :counted(_) => (if on_edge > 0 { on_edge } else { anywhere }) >= jumps.least_faint
+    :uncertain(_) => on_edge >= jumps.least_faint
+  }
+}
+
+fn Search.count(edit self, box: Rect) -> Counted {
   turns = @turns_around(box)
-  jump = @jump_around(box)
-  Counted { box, turns, jump, is_empty: turns == 0 and not @has_hazard(box) }
+  @largest_jump = max(@largest_jump, @jump_around(box))
+  Counted { box, turns, is_empty: turns == 0 and not @has_hazard(box) }
 }
 
 fn Search.turns_around(self, box: Rect) -> Int { winding.turns_around(@target.function, box) }
 
-// Fails for any jump that the walk would detect, as that can stride over two that undo each other.
+// Returns the largest jump on a box's edge, and fails if it's plain. The walk should have failed
+// too, but it can stride over two jumps that undo each other.
 fn Search.jump_around(self, box: Rect) -> F64 {
   if @target.seams.is_empty() { return 0 }
   edge = contour.polygon(box.corners())
@@ -147,7 +175,6 @@ fn Search.narrow(edit self, counted: Counted) -> List<Point> {
   claim if Search.turns_around failed :jump { fails :jump }
   claim if Search.jump_around failed :jump { fails :jump }
 
-  @largest_jump = max(@largest_jump, counted.jump)
   if counted.is_empty { return [] }
   if counted.box.longer_side() <= @smallest_side { return @settle(counted) }
   if @splits >= most_splits { fail Doubt.crowded }
@@ -160,12 +187,14 @@ fn Search.narrow(edit self, counted: Counted) -> List<Point> {
 }
 
 // Counts the four quarters of a box. Returns none if the hue can't be seen, however it's split.
-fn Search.split(self, box: Rect) -> [Counted; 4]? {
+fn Search.split(edit self, box: Rect) -> [Counted; 4]? {
+  jump_so_far = @largest_jump
   for (across, up) in split_places {
     [a, b, c, d] = box.quarters(across, up) else continue
     counted = [@count(a), @count(b), @count(c), @count(d)] catch doubt {
-      if doubt.is_blind_spot() { continue }
-      fail doubt
+      if not doubt.is_blind_spot() { fail doubt }
+      @largest_jump = jump_so_far  // These quarters won't be searched, so their edges don't count.
+      continue
     }
 
     return counted

@@ -4,7 +4,10 @@ import ./parser
 const box = Rect { left: -1, right: 1, bottom: -1, top: 1 }
 
 fn search(text: Str, smallest_side: F64 = 1e-9) -> List<Point> {
-  points_in(Target(parser.parse(text)), box, smallest_side)
+  match outcome_in(Target(parser.parse(text)), box, smallest_side) {
+    :counted(points) => points
+    :uncertain(doubt) => fail doubt
+  }
 }
 
 fn Point.is_at(self, re: F64, im: F64, kind: Kind, turns: Int, within: F64 = 1e-9) -> Bool {
@@ -103,8 +106,7 @@ test "a point has its own kind, however near a stronger one is" (order: Order, e
   for step in 14..24 {
     neighbor = "(z - {0.5 + F64(0.7).powi(step)})^{order + extra}"
     function = parser.parse("{mirror}({blurred_zero(order)}/{neighbor})^{sign}")
-    points = points_in(Target(function), near_half, 1e-3) catch _ { continue }
-    for point in points {
+    for point in outcome_in(Target(function), near_half, 1e-3).points() {
       expect (point.kind == :zero) == ((point.turns > 0) == mirror.is_empty())
     }
   }
@@ -175,7 +177,7 @@ type Halvings = Int where 7 <= it <= 16
 test "a box only looks empty if its zero and pole coincide" (order: Order, halvings: Halvings) {
   gap = each(F64(0.5).powi(halvings), 0.0)
   function = parser.parse("exp(z) ({blurred_zero(order)}/(z - 0.5 - {gap}i)^{order})^{each(1, -1)}")
-  is_empty = points_in(Target(function), near_half, 1e-3).is_empty() catch _ { false }
+  is_empty = outcome_in(Target(function), near_half, 1e-3) is :counted([])
   expect is_empty == (gap == 0)
 }
 
@@ -222,6 +224,12 @@ test "a jump of a billionth is the least that costs a box its points" (end: Spot
   expect search("z{faint_cut("log#/(2pi)", 1.01e-9, end, angle)}", 1e-4) fails :jump
   expect search("z{faint_cut("log#/(2pi)", 0.99e-9, end, angle)}", 1e-4).size == 1
   expect search(faint_cut("log#/(2pi)", 0.0009, end, angle), 1e-4).is_empty()
+}
+
+test "a faint jump on a smaller box only counts against points, and if the edge has none" {
+  (points, doubt) = (Outcome.counted(search("z")), Outcome.uncertain(:singular))
+  expect points.is_spoiled_by_faint_jump(0, 1e-9) and not doubt.is_spoiled_by_faint_jump(0, 1e-9)
+  expect not points.is_spoiled_by_faint_jump(1e-12, 1e-4)
 }
 
 test "a faint cut is found, however far away it starts" {

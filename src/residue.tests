@@ -8,7 +8,7 @@ const tolerance = 1e-9  // The most error that an ordinary residue may have.
 fn residue_of(text: Str, place: Complex, reach: F64 = 1e-4) -> Estimate? {
   target = Target(parser.parse(text))
   box = Rect.square_around(place + Complex(0.137, 0.291) * reach, reach)
-  [pole] = locate.points_in(target, box, 4e-10) else panic("expected one point of {text}")
+  [pole] = locate.outcome_in(target, box, 4e-10).points() else panic("expected one point of {text}")
   at(target, pole)
 }
 

@@ -5,26 +5,9 @@ import parallel
 import ./complex { Complex }
 import ./formula { Formula }
 import ./grid { Block, Grid }
-import ./locate { Point, Target }
+import ./locate { Outcome, Point, Target }
 import ./plane { Rect }
 import ./winding { Doubt }
-
-// A box has points or a doubt, and never both.
-type Outcome = counted(List<Point>) | uncertain(Doubt)
-
-fn Outcome.doubt(self) -> Doubt? {
-  if self is :uncertain(doubt) { doubt } else { none }
-}
-
-fn Outcome.points(self) -> [Point] {
-  if self is :counted(points) { points } else { [] }
-}
-
-spec fn Outcome.has(self, point: Point) -> Bool {
-  self is :counted(points) and any own in points { identical(own, point) }
-}
-
-fn Outcome.is_blind_spot(self) -> Bool { self is :uncertain(doubt) and doubt.is_blind_spot() }
 
 // Neighboring boxes that are uncertain for the same reason, clipped at the window's edge.
 pub data Area { rect: Rect, boxes: Int, doubt: Doubt }
@@ -143,6 +126,5 @@ fn search_box(target: Target, grid: Grid, box: Rect) -> Outcome {
   claim if locate.Search.turns_around failed :jump { result is :uncertain(:jump) }
   claim if locate.Search.jump_around failed :jump { result is :uncertain(:jump) }
 
-  smallest_side = grid.window.longer_side() * 1e-10
-  :counted(locate.points_in(target, box, smallest_side) catch doubt { return :uncertain(doubt) })
+  locate.outcome_in(target, box, smallest_side: grid.window.longer_side() * 1e-10)
 }
