@@ -85,21 +85,15 @@ fn parse_polygon(edit input: Scanner) -> Contour {
 
 fn parse_value(edit input: Scanner) -> Estimate {
   start = next_offset(edit input)
-  :constant(value, error, _) = parser.parse_next(edit input)
+  :constant(constant) = parser.parse_next(edit input)
     else fail input.error_at(start, "this has to be a constant, with no z")
 
-  if not (value.is_finite() and error.is_finite()) {
+  if not (constant.estimate.value.is_finite() and constant.estimate.error.is_finite()) {
     fail input.error_at(start, "this value is undefined")
   }
 
   // Rounding mustn't make e^(2pi i) complex, or put an edge that ends at e^(-i pi) below a cut.
-  // But a value that has lost its digits, such as tan(pi/2), is no more 0 than anything else.
-  slack = min(error, 1e-9 * max(value.abs(), 1))
-  Estimate { value: Complex(or_zero(value.re, slack), or_zero(value.im, slack)), error }
-}
-
-fn or_zero(number: F64, slack: F64) -> F64 {
-  if number.abs() <= slack { 0 } else { number }
+  constant.without_stray_parts()
 }
 
 fn next_offset(edit input: Scanner) -> Size {

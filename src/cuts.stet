@@ -1,18 +1,20 @@
-// Where the many-valued functions jump. Rounding leaves e^(-i pi) a hair below the negative axis,
-// and that mustn't choose its logarithm.
+// Branch cuts, which are where the many-valued functions jump.
 import ./complex { Complex }
+import ./formula { Function }
 
 // Each runs along an axis: leftward from 0, outward from ±1, or outward from ±i.
 pub type Cut = below_zero | beyond_one | beyond_i
 
-// asin and acos are taken to be exact at ±1, so a constant that has lost most of its digits would
-// gain a false certainty if it were moved there from any farther away than this.
-const farthest_from_end = 1e-12
-
-// Whether a constant is just ±1. One that only came out there by losing digits isn't.
-pub fn counts_as_end(z: Complex, error: F64) -> Bool {
-  (z == complex.one or z == -complex.one) and error <= 1e-9
+pub table of(function: Function) -> Cut? {
+  :log or :sqrt or :arg                 => :below_zero
+  :asin or :acos                        => :beyond_one
+  :atan                                 => :beyond_i
+  :exp or :sin or :cos or :tan          => none
+  :sinh or :cosh or :tanh               => none
+  :gamma or :conj or :re or :im or :abs => none
 }
+
+pub const of_power = Cut.below_zero  // The base has it, unless the exponent is whole.
 
 // How far z is from the cut's axis, with a sign for its side.
 pub fn Cut.height_of(self, z: Complex) -> F64 {
@@ -42,26 +44,4 @@ pub fn Cut.distance_from_end(self, z: Complex) -> F64 {
 
 pub fn Cut.distance_to(self, z: Complex) -> F64 {
   if @is_beside(z) { @height_of(z).abs() } else { @distance_from_end(z) }
-}
-
-// Moves z onto the cut if it's within `error` of it.
-pub fn Cut.snap(self, z: Complex, error: F64) -> Complex {
-  // What's nothing but rounding could be anywhere, so it's no more on the cut than off it.
-  if not (error < z.abs()) { return z }
-
-  match self {
-    :below_zero => if z.re < 0 { snap_to_real_axis(z, error) } else { z }
-    :beyond_one => snap_beyond_one(z, error)
-    :beyond_i => complex.i * snap_beyond_one(-complex.i * z, error)
-  }
-}
-
-fn snap_beyond_one(z: Complex, error: F64) -> Complex {
-  end = Complex(z.re.sign(), 0)
-  if (z - end).abs() <= min(error, farthest_from_end) { return end }
-  if z.re.abs() > 1 { snap_to_real_axis(z, error) } else { z }
-}
-
-fn snap_to_real_axis(z: Complex, error: F64) -> Complex {
-  if z.im.abs() <= error { Complex(z.re, 0) } else { z }
 }

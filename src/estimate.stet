@@ -12,7 +12,7 @@ pub data Estimate { value: Complex, error: F64 }
 pub fn of(function: Formula, z: Complex, blur: F64) -> Estimate? {
   step = match function {
     :z => Estimate { value: z, error: blur }
-    :constant(value, error, _) => Estimate { value, error }
+    :constant(constant) => constant.estimate
     :binary(operator, left, right) =>
       operate(operator, try of(left, z, blur), try of(right, z, blur))
     :whole_power(base, exponent) => raise(try of(base, z, blur), exponent)

@@ -35,7 +35,7 @@ fn places_on(part: Piece) -> [Complex; 5] {
 fn follow(function: Formula, places: [Complex]) -> Track? {
   match function {
     :z => places.map(z => Estimate { value: z, error: 0 }.rounded())
-    :constant(value, error, _) => List.filled(places.size, Estimate { value, error }.rounded())
+    :constant(constant) => List.filled(places.size, constant.estimate.rounded())
     :binary(operator, left, right) =>
       operate(operator, try follow(left, places), try follow(right, places), right)
     :whole_power(base, exponent) => raise(try follow(base, places), exponent, base)
@@ -63,7 +63,7 @@ fn apply(function: Function, arguments: Track, argument: Formula) -> Track? {
 
 fn is_rough(function: Function, arguments: Track) -> Bool {
   outruns(arguments, z => room(function, z))
-    or (formula.cut_of(function) is some(cut) and may_cross(cut, arguments))
+    or (cuts.of(function) is some(cut) and may_cross(cut, arguments))
 }
 
 fn is_rough_power(bases: Track, exponents: Track) -> Bool {

@@ -13,13 +13,13 @@ const most_parts = 32  // How many parts of a box are followed at once, on the w
 pub fn of(function: Formula) -> List<Formula> {
   var hazards = List<Formula>()
   collect(function, edit hazards)
-  hazards.retain(hazard => hazard is not :constant(_, _, _))
+  hazards.retain(hazard => hazard is not :constant(_))
   hazards
 }
 
 fn collect(function: Formula, edit hazards: List<Formula>) {
   match function {
-    :z | :constant(_, _, _) => {}
+    :z | :constant(_) => {}
     :binary(operator, left, right) => {
       if operator == :over { _ = hazards.push_unique(right) }
       if operator == :power { _ = hazards.push_unique(left) }

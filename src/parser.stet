@@ -8,8 +8,8 @@
 import math
 import scan { Scanner }
 import ./complex { Complex }
+import ./constants
 import ./formula { Formula, Function }
-import ./fraction
 
 const digits = ascii_set("0123456789")
 const digits_and_point = ascii_set("0123456789.")
@@ -99,7 +99,7 @@ fn parse_power(edit input: Scanner) -> Formula {
   is_closed = input.text_since(start).trim_end().ends_with(")")
 
   // People read e^2z both ways. A power is a constant here exactly when it has no z in it.
-  if power is :constant(_, _, _) and not is_closed and is_factor_next(edit input) {
+  if power is :constant(_) and not is_closed and is_factor_next(edit input) {
     fail input.error("is this in the exponent or after it? Write a^(b c) or a^b*c")
   }
 
@@ -139,10 +139,10 @@ fn parse_number(edit input: Scanner) -> Formula {
     if not ahead.eat_while(digits).is_empty() { input = ahead }
   }
 
-  number = input.text_since(start).to_float()
+  number = constants.from_decimal(input.text_since(start))
     else fail input.error_at(start, "this isn't a number, or it's too large")
 
-  :constant(Complex(number, 0), 0, fraction.from_decimal(input.text_since(start)))
+  :constant(number)
 }
 
 // Names may run together, as in 2piiz, so this takes the longest one that comes next.

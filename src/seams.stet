@@ -21,22 +21,22 @@ pub fn of(function: Formula) -> List<Seam> {
 
 fn collect(function: Formula, edit seams: List<Seam>) {
   match function {
-    :z | :constant(_, _, _) => {}
+    :z | :constant(_) => {}
     :binary(operator, left, right) => {
-      if operator == :power { add(:below_zero, left, edit seams) }
+      if operator == :power { add(cuts.of_power, left, edit seams) }
       collect(left, edit seams)
       collect(right, edit seams)
     }
     :whole_power(base, _) => collect(base, edit seams)
     :call(called, argument) => {
-      if formula.cut_of(called) is some(cut) { add(cut, argument, edit seams) }
+      if cuts.of(called) is some(cut) { add(cut, argument, edit seams) }
       collect(argument, edit seams)
     }
   }
 }
 
 fn add(cut: Cut, argument: Formula, edit seams: List<Seam>) {
-  if argument is not :constant(_, _, _) { _ = seams.push_unique(Seam { cut, argument }) }
+  if argument is not :constant(_) { _ = seams.push_unique(Seam { cut, argument }) }
 }
 
 type Scan { seams: [Seam], blur: F64, resolution: F64, steps: List<Piece> = [] }

@@ -25,8 +25,7 @@ pub fn Sides.has_cut(self) -> Bool { @is_drowned or @jump() > 0 }
 pub fn of(function: Formula, step: Piece) -> Sides {
   match function {
     :z => ends_of(step)
-    :constant(value, error, _) =>
-      rounded(Estimate { value, error }, Estimate { value, error }, false)
+    :constant(constant) => rounded(constant.estimate, constant.estimate, false)
     :binary(operator, left, right) => operate(operator, of(left, step), of(right, step))
     :whole_power(base, exponent) => raise(of(base, step), exponent)
     :call(called, argument) => apply(called, of(argument, step))

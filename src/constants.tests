@@ -73,7 +73,8 @@ test "a constant that's nothing but rounding keeps its value and its doubt" (n: 
   for text in [noise, "i{noise}", "(i - 1){noise}", "1e17(i - 1){noise}"] {
     argument = parser.parse(text)
     unfolded = estimate.of(:call(function, argument), complex.zero, 0) else panic("it's defined")
-    expect call(function, argument) == :constant(unfolded.value, unfolded.error, none)
+    expect formula.call(function, argument)
+      == :constant(Constant { estimate: unfolded, exact: none })
   }
 }
 
@@ -88,17 +89,17 @@ test "a constant at ±1 or ±i is that very point, however it's written" (turns:
 
 test "a constant that has lost most of its digits gains no certainty at the end of a cut" {
   meant = each("0.9", "-0.9", "1.1", "1 + 0.1i")
-  :constant(value, error, _) =
-    parser.parse("acos({meant} + 1e14i sin(pi))") else panic("it has no z")
+  :constant(found) = parser.parse("acos({meant} + 1e14i sin(pi))") else panic("it has no z")
+  Estimate { value, error } = found.estimate
   expect value_of("acos#", meant) is some(exact) and (value - exact).abs() <= error
 }
 
-fn estimate_of(pattern: Str, constant: Str) -> estimate.Estimate? {
+fn estimate_of(pattern: Str, constant: Str) -> Estimate? {
   estimate.of(parser.parse(pattern.replace("#", "({constant})")), Complex(0.75, -0.5), 0)
 }
 
 // An undefined value, or an error that's NaN, claims nothing.
-fn is_off(found: estimate.Estimate?, truth: Complex?) -> Bool {
+fn is_off(found: Estimate?, truth: Complex?) -> Bool {
   found is some(near) and truth is some(exact) and (near.value - exact).abs() > near.error
 }
 
