@@ -56,6 +56,19 @@ pub fn call(function: Function, take argument: Formula) -> Formula {
   :call(function, argument)
 }
 
+// Visits the whole formula, and then each of its parts in the same way, from left to right.
+pub fn Formula.each_part(self, visit: fn(Formula)) {
+  visit(self)
+  match self {
+    :z | :constant(_) => {}
+    :binary(_, left, right) => {
+      left.each_part(visit)
+      right.each_part(visit)
+    }
+    :whole_power(inner, _) | :call(_, inner) => inner.each_part(visit)
+  }
+}
+
 // Whether it's free of the functions that can turn the hue backward around a zero, or not at all.
 pub fn Formula.is_analytic(self) -> Bool {
   match self {

@@ -12,28 +12,22 @@ const most_parts = 32  // How many parts of a box are followed at once, on the w
 // Returns formulas whose zeros take in every pole and branch point of this one.
 pub fn of(function: Formula) -> List<Formula> {
   var hazards = List<Formula>()
-  collect(function, edit hazards)
-  hazards.retain(hazard => hazard is not :constant(_))
+  function.each_part(part => {
+    if of_part(part) is some(hazard) and hazard is not :constant(_) {
+      _ = hazards.push_unique(hazard)
+    }
+  })
+
   hazards
 }
 
-fn collect(function: Formula, edit hazards: List<Formula>) {
-  match function {
-    :z | :constant(_) => {}
-    :binary(operator, left, right) => {
-      if operator == :over { _ = hazards.push_unique(right) }
-      if operator == :power { _ = hazards.push_unique(left) }
-      collect(left, edit hazards)
-      collect(right, edit hazards)
-    }
-    :whole_power(base, exponent) => {
-      if exponent < 0 { _ = hazards.push_unique(base) }
-      collect(base, edit hazards)
-    }
-    :call(called, argument) => {
-      if of_call(called, argument) is some(hazard) { _ = hazards.push_unique(hazard) }
-      collect(argument, edit hazards)
-    }
+fn of_part(part: Formula) -> Formula? {
+  match part {
+    :binary(:over, _, divisor) => divisor
+    :binary(:power, base, _) => base
+    :whole_power(base, exponent) if exponent < 0 => base
+    :call(called, argument) => of_call(called, argument)
+    else => none
   }
 }
 

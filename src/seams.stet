@@ -15,28 +15,21 @@ pub type Seam { cut: Cut, argument: Formula }
 
 pub fn of(function: Formula) -> List<Seam> {
   var seams = List<Seam>()
-  collect(function, edit seams)
+  function.each_part(part => {
+    if of_part(part) is some(seam) and seam.argument is not :constant(_) {
+      _ = seams.push_unique(seam)
+    }
+  })
+
   seams
 }
 
-fn collect(function: Formula, edit seams: List<Seam>) {
-  match function {
-    :z | :constant(_) => {}
-    :binary(operator, left, right) => {
-      if operator == :power { add(cuts.of_power, left, edit seams) }
-      collect(left, edit seams)
-      collect(right, edit seams)
-    }
-    :whole_power(base, _) => collect(base, edit seams)
-    :call(called, argument) => {
-      if cuts.of(called) is some(cut) { add(cut, argument, edit seams) }
-      collect(argument, edit seams)
-    }
+fn of_part(part: Formula) -> Seam? {
+  match part {
+    :binary(:power, base, _) => Seam { cut: cuts.of_power, argument: base }
+    :call(called, argument) => Seam { cut: try cuts.of(called), argument }
+    else => none
   }
-}
-
-fn add(cut: Cut, argument: Formula, edit seams: List<Seam>) {
-  if argument is not :constant(_) { _ = seams.push_unique(Seam { cut, argument }) }
 }
 
 type Scan { seams: [Seam], blur: F64, resolution: F64, steps: List<Piece> = [] }
