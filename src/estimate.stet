@@ -1,5 +1,11 @@
 // A formula's value, with a measure of how wrong it may be. Near 1, z^3 - 3z^2 + 3z - 1 is nothing
 // but rounding, and without this its random hues would pass for jumps, zeros and poles.
+//
+// `operate`, `raise` and `apply` are the only rules for how an error passes through one step of a
+// formula. `of` chains them at a single point. Two other modules chain them at several points at
+// once, since they compare the values after every step:
+// - features.stet does it along a piece of a path, to see if anything could hide between them.
+// - sides.stet does it across a cut, to see if a jump is still there.
 import math { pi }
 import ./complex { Complex }
 import ./formula { Formula, Function, Operator }

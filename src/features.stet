@@ -1,6 +1,9 @@
-// A small jump, a crease or a narrow spike can fall between an integral's samples. But the formula
+// A small jump, a crease or a narrow spike can fall between the samples of a path. But the formula
 // shows where they come from: the argument of a logarithm that crosses its cut, say, or that of an
 // exponential that moves a long way.
+//
+// An integral splits its path wherever `may_hide_in` is true. The search and the residues only look
+// for a cut where `may_reach` is true, so a wrong no from that one would lose a jump.
 import math { pi }
 import ./complex { Complex }
 import ./cuts { Cut }
@@ -37,25 +40,26 @@ fn follow(function: Formula, places: [Complex]) -> Track? {
     :z => places.map(z => Estimate { value: z, error: 0 }.rounded())
     :constant(constant) => List.filled(places.size, constant.estimate.rounded())
     :binary(operator, left, right) =>
-      operate(operator, try follow(left, places), try follow(right, places), right)
-    :whole_power(base, exponent) => raise(try follow(base, places), exponent, base)
-    :call(called, argument) => apply(called, try follow(argument, places), argument)
+      operate_along(operator, try follow(left, places), try follow(right, places), right)
+    :whole_power(base, exponent) => raise_along(try follow(base, places), exponent, base)
+    :call(called, argument) => apply_along(called, try follow(argument, places), argument)
   }
 }
 
-fn operate(operator: Operator, lefts: Track, rights: Track, right: Formula) -> Track? {
+// This and the next two take estimate.stet's step at each place, unless it could make a feature.
+fn operate_along(operator: Operator, lefts: Track, rights: Track, right: Formula) -> Track? {
   if operator == :over and is_rough(:abs, rights) and not right.is_analytic() { return none }
   if operator == :power and is_rough_power(lefts, rights) { return none }
   List.filled_by(lefts.size, at => estimate.operate(operator, lefts[at], rights[at]).rounded())
 }
 
-fn raise(bases: Track, exponent: i32, base: Formula) -> Track? {
+fn raise_along(bases: Track, exponent: i32, base: Formula) -> Track? {
   if exponent < 0 and is_rough(:abs, bases) and not base.is_analytic() { return none }
   if is_rough_whole_power(bases, exponent) { return none }
   bases.map(found => estimate.raise(found, exponent).rounded())
 }
 
-fn apply(function: Function, arguments: Track, argument: Formula) -> Track? {
+fn apply_along(function: Function, arguments: Track, argument: Formula) -> Track? {
   has_poles = function is :tan | :tanh | :gamma
   if is_rough(function, arguments) and not (has_poles and argument.is_analytic()) { return none }
   arguments.map(found => estimate.apply(function, found).rounded())

@@ -26,9 +26,9 @@ pub fn of(function: Formula, step: Piece) -> Sides {
   match function {
     :z => ends_of(step)
     :constant(constant) => rounded(constant.estimate, constant.estimate, false)
-    :binary(operator, left, right) => operate(operator, of(left, step), of(right, step))
-    :whole_power(base, exponent) => raise(of(base, step), exponent)
-    :call(called, argument) => apply(called, of(argument, step))
+    :binary(operator, left, right) => operate_across(operator, of(left, step), of(right, step))
+    :whole_power(base, exponent) => raise_across(of(base, step), exponent)
+    :call(called, argument) => apply_across(called, of(argument, step))
   }
 }
 
@@ -37,7 +37,8 @@ fn ends_of(step: Piece) -> Sides {
   rounded(Estimate { value: step.from, error }, Estimate { value: step.to, error }, false)
 }
 
-fn operate(operator: Operator, left: Sides, right: Sides) -> Sides {
+// This and the next two take estimate.stet's step on both sides, and carry a drowned jump along.
+fn operate_across(operator: Operator, left: Sides, right: Sides) -> Sides {
   before = estimate.operate(operator, left.before, right.before)
   after = estimate.operate(operator, left.after, right.after)
 
@@ -47,12 +48,12 @@ fn operate(operator: Operator, left: Sides, right: Sides) -> Sides {
   rounded(before, after, stays_open or left.is_drowned or right.is_drowned)
 }
 
-fn raise(base: Sides, exponent: i32) -> Sides {
+fn raise_across(base: Sides, exponent: i32) -> Sides {
   Sides { before, after, is_drowned } = base
   rounded(estimate.raise(before, exponent), estimate.raise(after, exponent), is_drowned)
 }
 
-fn apply(function: Function, argument: Sides) -> Sides {
+fn apply_across(function: Function, argument: Sides) -> Sides {
   Sides { before, after, is_drowned } = argument
   rounded(estimate.apply(function, before), estimate.apply(function, after), is_drowned)
 }
