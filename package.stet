@@ -3,6 +3,5 @@ stet 55 sha384:26ddffcae810c9e652173bd82c143449b901fbec22662ef3d37be99e9c436ea6b
 // All that this program may access. If its code needs more, stet check says what to add.
 limits src/main.stet
   may run nothing
-  // With $--out, the built program denies the picture if a formula such as -z comes before -o.
-  // The claims on main narrow this to that one file.
+  // src/command_line.stet says why $--out won't do. The claims on main narrow this to that one file.
   may edit args

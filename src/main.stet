@@ -1,8 +1,7 @@
 import cli
 import io
 import scan
-import system { Setting }
-import ./color
+import ./command_line { Options, is_typed_for_out, read_options, typed_words }
 import ./contour { Contour }
 import ./listing
 import ./marks
@@ -14,93 +13,6 @@ import ./report { Notation }
 import ./survey { Findings }
 import ./svg
 import ./theorems { Measures }
-
-// Paints a function of z, with hue for direction and brightness for size, and lists its zeros and
-// poles.
-data Options {
-  formula: cli.AnyText?,          // such as "(z^2 - 1)/(z^2 + i)" (required)
-  window: (F64, F64, F64, F64)?,  // the ranges of re and im, or else -2 2 -2 2
-  out: cli.File,                  // the picture to write, ending in .svg or .ppm
-  size: picture.Side = 800,       // pixels along the longer side
-  bands: color.Bands = :size,     // contour bands
-  contour: Text?,                 // circle(c, r), semicircle(c, r) or polygon(a, b, c, ...)
-  pi: Bool,                       // write residues and the integral as multiples of pi, like 3pi/8
-  minus_pi: Bool,                 // the formula -pi, and not short for --pi
-}
-
-Options is cli.Cli {
-  formula as "FORMULA",
-  window as "-w --window LEFT RIGHT BOTTOM TOP",
-  out as "-o --out FILE",
-  size as "-s --size PIXELS",
-  bands as "--bands",
-  contour as "--contour SHAPE",
-  minus_pi as "-pi"
-}
-
-// The formula -pi is spelled like the option --pi. Reading again, as for -sin(z), won't do for it:
-// the built program's limits deny the picture unless Options accepts the words as they were typed.
-fn Options.formula_text(self) -> Text {
-  match (@formula, @minus_pi) {
-    (some(formula), false) => formula.text()
-    (none, true) => "-pi"
-    (none, false) => fail not_one_formula("few")
-    (some(_), true) => fail not_one_formula("many")
-  }
-}
-
-// std/cli's own message would say that the formula may be left out.
-fn not_one_formula(amount: Literal) -> cli.Error {
-  cli.invalid("colorwheel", "too {amount} arguments for FORMULA: expected 1")
-}
-
-// A command line for std/cli to read in place of the real one.
-type CommandLine { words: List<Setting> }
-
-CommandLine is Env {
-  fn args(self) -> List<Setting> { @words }
-  forward get, get_hidden, get_any, names
-}
-
-// std/cli refuses -sin(z), which could be -s with a size joined to it. But no size starts with a
-// letter, so that's the formula, and the options are read again with a plain z in its place.
-fn read_options(typed: [Setting]) -> Options {
-  // Each reading gets every name that was typed for -o, in its place, and no other.
-  claim before read_words(words) {
-    words.size == typed.size
-      and every at in 0..typed.size { out_name_at(words, at) == out_name_at(typed, at) }
-  }
-
-  read_words(typed) catch e {
-    (:ambiguous, some(at)) = (e.reason, e.position) else fail e
-    if out_name_at(typed, at) is not none { fail e }
-    var words = copy typed
-    formula = replace(edit words[at], "z")
-    if formula.bytes is not ['-', 's', 'a'..='z', ..] { fail e }
-    Options { ..read_words(words), formula: cli.AnyText("{formula}") }
-  }
-}
-
-fn read_words(take words: List<Setting>) -> Options {
-  with Env = CommandLine { words } {
-    cli.read<Options>("colorwheel") catch e {
-      fail if e.reason is :too_many { not_one_formula("many") } else { e }
-    }
-  }
-}
-
-// This has a name so that claims can tell it from a CommandLine's words.
-fn typed_words() -> List<Setting> { Env.args() }
-
-// The picture's name, if this word of a command line gives it.
-fn out_name_at(words: [Setting], at: Int) -> Str? {
-  if at > 0 and words[at - 1][..] is "-o" | "--out" { return words[at][..] }
-  words[at].strip_prefix("--out=")
-}
-
-fn is_typed_for_out(name: Str, words: [Setting]) -> Bool {
-  any at in 0..words.size { out_name_at(words, at) == name }
-}
 
 type Format = svg | ppm
 
