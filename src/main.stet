@@ -1,3 +1,5 @@
+// A run reads the options, the formula, the window and any contour, and stops at the first mistake.
+// Then it searches the window, measures the contour, saves the picture and prints what it found.
 import cli
 import io
 import scan
@@ -9,42 +11,11 @@ import ./outline
 import ./parser
 import ./picture { Picture }
 import ./plane
+import ./render
 import ./report { Notation }
-import ./survey { Findings }
+import ./survey
 import ./svg
 import ./theorems { Measures }
-
-type Format = svg | ppm
-
-fn format_of(file_name: Str) -> Format? {
-  Format.from_name((try file_name.cut_last('.').1).lower_ascii())
-}
-
-fn render(
-  format: Format,
-  formula: Str,
-  take painted: Picture,
-  findings: Findings,
-  measures: Measures?,
-  notation: Notation,
-) -> List<u8> {
-  marks.hatch(edit painted, findings.uncertain)
-  match format {
-    :svg => svg.page(formula, painted, findings, measures, notation).into_bytes()
-    :ppm => {
-      if measures is some(measured) { outline.draw(edit painted, measured.path) }
-      marks.draw_markers(edit painted, findings.points)
-      painted.ppm()
-    }
-  }
-}
-
-fn report_mistake(text: Str, mistake: scan.ParseError, prefix: Str = "") -> u8 {
-  line = text.lines().get(mistake.line - 1) else ""
-  caret = "^".pad_start(mistake.column)
-  io.print_error("colorwheel: {prefix}{mistake.message}\n  {line}\n  {caret}")
-  2
-}
 
 fn main() -> u8 {
   // A run changes no file but the picture that --out names.
@@ -135,7 +106,7 @@ fn main() -> u8 {
     return io.report(2, "colorwheel: --window: {e.message}")
   }
 
-  format = format_of(options.out.text())
+  format = render.format_of(options.out.text())
     else return io.report(2, "colorwheel: --out: the name has to end in .svg or .ppm")
 
   var path: Contour? = none
@@ -156,10 +127,17 @@ fn main() -> u8 {
 
   painted = picture.paint(function, picture.View(window, options.size), options.bands)
   notation: Notation = if options.pi { :multiples_of_pi } else { :decimals }
-  contents = render(format, formula, painted, findings, measures, notation)
+  contents = render.file(format, formula, painted, findings, measures, notation)
   io.save(options.out.path(), contents) catch e { return io.report(1, "colorwheel: {e}") }
   var output = listing.text(findings, window)
   if measures is some(measured) { output.add("\n{report.text(measured, window, notation)}") }
   io.write_stdout(output) catch e { return io.report(1, "colorwheel: {e}") }
   0
+}
+
+fn report_mistake(text: Str, mistake: scan.ParseError, prefix: Str = "") -> u8 {
+  line = text.lines().get(mistake.line - 1) else ""
+  caret = "^".pad_start(mistake.column)
+  io.print_error("colorwheel: {prefix}{mistake.message}\n  {line}\n  {caret}")
+  2
 }
