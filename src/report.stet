@@ -17,10 +17,7 @@ data Written { re: Part, im: Part, within: F64 }
 pub fn text(measures: Measures, window: Rect, notation: Notation) -> Text {
   var report = "{turns_line(measures)}\n{inside_line(measures)}\n"
   report.add("{integral_line(measures, notation)}\n")
-  rows = List.filled_by(measures.inside.size, at => {
-    inside_row(measures.inside[at], measures.residues[at], window, notation)
-  })
-
+  rows = measures.inside.map(inside => inside_row(inside, window, notation))
   if not rows.is_empty() {
     report.add(listing.section("inside order loops re im residue within", rows))
   }
@@ -50,13 +47,8 @@ fn reading_text<T>(reading: Reading<T>, number_text: fn(T) -> Text) -> Text {
   }
 }
 
-fn inside_row(
-  inside: Inside,
-  residue: Reading<Estimate>?,
-  window: Rect,
-  notation: Notation,
-) -> List<Text> {
-  Inside { point, loops } = inside
+fn inside_row(inside: Inside, window: Rect, notation: Notation) -> List<Text> {
+  Inside { point, loops, residue } = inside
   (place, _) = listing.place_and_within(point, window)
   row: List<Text> = [
     point.kind.name,

@@ -21,14 +21,14 @@ pub table Obstacle | description: Str {
 
 pub type Reading<T> = number(T) | meets(Obstacle) | uncertain
 
-pub data Inside { point: Point, loops: Int }
+// Only an analytic function's pole has a residue.
+pub data Inside { point: Point, loops: Int, residue: Reading<Estimate>? }
 
 pub type Measures {
   pub readonly path: Contour,
   pub readonly turns: Reading<Int>,
   pub readonly integral: Reading<Estimate>,
   pub readonly inside: List<Inside>,
-  pub readonly residues: List<Reading<Estimate>?>,  // One for each point inside, if it has one.
   pub readonly may_miss_points: Bool,
 }
   // The two counts agree, unless one of them is said to be uncertain or incomplete.
@@ -57,7 +57,7 @@ pub fn measure(function: Formula, path: Contour, findings: Findings, window: Rec
     }
   }
 
-  claim identical(result.inside, points_inside(path, findings.points, window))
+  claim identical(result.inside, points_inside(function, path, findings.points, window))
 
   obstacle = first_obstacle(path, findings, window)
   turns: Reading<Int> = match obstacle {
@@ -70,7 +70,7 @@ pub fn measure(function: Formula, path: Contour, findings: Findings, window: Rec
     else => integrate(function, path, findings.points)
   }
 
-  inside = points_inside(path, findings.points, window)
+  inside = points_inside(function, path, findings.points, window)
   has_doubt = findings.uncertain.any(area => {
     path.meets(area.rect) or path.loops_around(area.rect.center()) != 0
   })
@@ -80,7 +80,6 @@ pub fn measure(function: Formula, path: Contour, findings: Findings, window: Rec
     turns,
     integral: sum,
     inside,
-    residues: residues(function, inside),
     may_miss_points: has_doubt or (turns is :number(along) and along != turns_of(inside)),
   }
 }
@@ -97,7 +96,7 @@ fn first_obstacle(path: Contour, findings: Findings, window: Rect) -> Obstacle? 
   if met.is_empty() { none } else { :zero }
 }
 
-fn points_inside(path: Contour, points: [Point], window: Rect) -> List<Inside> {
+fn points_inside(function: Formula, path: Contour, points: [Point], window: Rect) -> List<Inside> {
   // They are just the points that it loops around and that aren't on it.
   claim every row in result {
     row.loops != 0
@@ -112,14 +111,19 @@ fn points_inside(path: Contour, points: [Point], window: Rect) -> List<Inside> {
       or any row in result { identical(row.point, point) }
   }
 
-  var inside = List<Inside>()
-  for point in points {
-    if is_on(path, point, window) { continue }
-    loops = path.loops_around(point.place)
-    if loops != 0 { inside.push(Inside { point, loops }) }
-  }
+  target = Target(function)
+  enclosed = points.filter(point => {
+    not is_on(path, point, window) and path.loops_around(point.place) != 0
+  })
 
-  inside
+  parallel.map(enclosed, point => {
+    Inside { point, loops: path.loops_around(point.place), residue: residue_of(target, point) }
+  })
+}
+
+fn residue_of(target: Target, point: Point) -> Reading<Estimate>? {
+  if point.kind != :pole or not target.function.is_analytic() { return none }
+  if_trusted(residue.at(target, point))
 }
 
 fn count_turns(function: Formula, path: Contour, points: [Point], window: Rect) -> Reading<Int> {
@@ -143,14 +147,6 @@ fn integrate(function: Formula, path: Contour, points: [Point]) -> Reading<Estim
 fn split_near(pieces: [Piece], points: [Point], blur: F64) -> List<Piece> {
   places = points.map(point => point.place)
   pieces.flat_map(part => part.split_near(places, blur))
-}
-
-fn residues(function: Formula, inside: [Inside]) -> List<Reading<Estimate>?> {
-  target = Target(function)
-  parallel.map(inside, row => {
-    has_one = row.point.kind == :pole and function.is_analytic()
-    if has_one { some(if_trusted(residue.at(target, row.point))) } else { none }
-  })
 }
 
 // A number is no use if its error leaves it no digit, and doesn't even show that it's small.

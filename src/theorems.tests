@@ -65,13 +65,14 @@ test "an uncertain box counts only if the contour meets it or loops around it" {
 }
 
 test "a pole has no residue if conj or the like is applied to z, but does if it's to a constant" {
-  expect measures_of("(abs(z) + 1)/z", "circle(0, 1)").residues is [none]
-  expect is_true(number_in(measures_of("conj(i)/z", "circle(0, 1)").residues[0]), 0, -1, tolerance)
+  expect measures_of("(abs(z) + 1)/z", "circle(0, 1)").inside is [pole] and pole.residue is none
+  found = measures_of("conj(i)/z", "circle(0, 1)")
+  expect is_true(number_in(found.inside[0].residue), 0, -1, tolerance)
 }
 
 test "a residue takes in nothing of a pole that's just outside the window" {
   found = measures_of("1/(z - 0.99i)^3 + 1/(z - 1.1i)", "circle(0, 1)")
-  expect is_true(number_in(found.residues[found.residues.size - 1]), 0, 0, tolerance)
+  expect is_true(number_in(found.inside[found.inside.size - 1].residue), 0, 0, tolerance)
 }
 
 test "an integral that rounding leaves no digit of is uncertain" {
@@ -88,10 +89,10 @@ test "both theorems hold for any polygon" (corners: [Place; 7]) {
   expect found.turns == :number(turns_of(found.inside)) and not found.may_miss_points
 
   var total = complex.zero
-  for at, row in found.inside {
+  for row in found.inside {
     if row.point.kind == :zero { continue }
     truth = if row.point.order() == 1 { Complex(2, -1) } else { Complex(3, 0) }
-    expect is_true(number_in(found.residues[at]), truth.re, truth.im, tolerance)
+    expect is_true(number_in(row.residue), truth.re, truth.im, tolerance)
     total += truth * Complex(0, tau * F64(row.loops))
   }
 
