@@ -63,7 +63,11 @@ fn go_around(target: Target, grid: Grid, block: Block, edit outcomes: [Outcome])
   if indexes.any(at => outcomes[at].doubt() is some(doubt) and not doubt.is_blind_spot()) { return }
   whole = search_box(target, grid, grid.rect(block))
   if whole is :uncertain(:jump) {
-    for at in indexes { outcomes[at] = :uncertain(:jump) }
+    for done, at in indexes {
+      invariant every index in indexes[..done] { outcomes[index] is :uncertain(:jump) }
+
+      outcomes[at] = :uncertain(:jump)
+    }
   }
 
   :counted(points) = whole else return
